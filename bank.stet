@@ -1,0 +1,74 @@
+// The items that panels are drawn from, and all that's known about them.
+
+import graph
+import unicode
+
+// How alike two items are, from 0 for nothing in common to 100 for indistinguishable. Whole numbers
+// keep the comparisons at the edge of a band exact.
+pub type Percent = Int where 0 <= it <= 100
+
+// An item's position in the list that its bank was made from.
+pub type Id = Size
+
+// A mistake in what the caller passed.
+pub type Problem = duplicate_item(Text) | unknown_item(Text)
+
+pub Problem is Shown {
+  fn text(self) -> Text {
+    match self {
+      :duplicate_item(item) => "\"{item}\" is listed twice"
+      :unknown_item(item) => "\"{item}\" isn't one of the bank's items"
+    }
+  }
+}
+
+pub type Bank {
+  pub readonly items: List<Text>,
+  ids: Map<Text, Id>,
+  similarity_of: fn(Str, Str) -> Percent,
+  // Two items are equivalent if they have the same number here.
+  meanings: List<Size>,
+} where meanings.size == items.size
+
+// Sets of equivalents that share an item are merged. One that names an unknown item is refused,
+// since a misspelled synonym would otherwise turn up as a decoy.
+pub fn Bank.new(
+  take items: List<Text>,
+  take similarity: fn(Str, Str) -> Percent,
+  equivalents: [List<Text>] = [],
+) -> Bank fails Problem {
+  ids = index_items(items)
+  meanings = group_meanings(ids, items.size, equivalents)
+  Bank { items, ids, similarity_of: similarity, meanings }
+}
+
+fn index_items(items: [Text]) -> Map<Text, Id> {
+  var ids = Map<Text, Id>(), seen = Set<Text>()
+  for id, item in items {
+    // An accented letter can be encoded in two ways, which would look like the same choice twice.
+    if not seen.add(unicode.nfc(item)) { fail Problem.duplicate_item(item) }
+    ids[item] = id
+  }
+
+  ids
+}
+
+fn group_meanings(ids: Map<Text, Id>, item_count: Size, equivalents: [List<Text>]) -> List<Size> {
+  var groups = graph.UnionFind.new()
+  for set in equivalents {
+    for item in set { _ = groups.union(look_up(ids, set[0]), look_up(ids, item)) }
+  }
+
+  groups.labels(item_count)
+}
+
+fn look_up(ids: Map<Text, Id>, item: Str) -> Id {
+  ids.get(item) else fail Problem.unknown_item(item)
+}
+
+internal fn Bank.id_of(self, item: Str) -> Id { look_up(@ids, item) }
+
+internal fn Bank.similarity(self, a: Id, b: Id) -> Percent { @similarity_of(@items[a], @items[b]) }
+
+// Every item is equivalent to itself.
+internal fn Bank.are_equivalent(self, a: Id, b: Id) -> Bool { @meanings[a] == @meanings[b] }
