@@ -72,3 +72,18 @@ internal fn Bank.similarity(self, a: Id, b: Id) -> Percent { @similarity_of(@ite
 
 // Every item is equivalent to itself.
 internal fn Bank.are_equivalent(self, a: Id, b: Id) -> Bool { @meanings[a] == @meanings[b] }
+
+// The other items that are equivalent to this one.
+internal fn Bank.equivalents_of(self, item: Id) -> List<Id> {
+  var found = List<Id>()
+  for other in 0..@items.size {
+    if other != item and @are_equivalent(item, other) { found.push(other) }
+  }
+
+  found
+}
+
+// The most of these items that could be in one panel.
+internal fn Bank.count_meanings(self, items: [Id]) -> Size {
+  Set.of(items.map(item => @meanings[item])).size
+}

@@ -1,0 +1,37 @@
+// A finished panel, with the reason for each of its decoys.
+
+import random
+import ./bank { Id, Percent }
+import ./rules { Rules }
+
+pub data Panel {
+  answer: Text,
+  // The answer and the decoys, in a random order. This is the only field to show a learner.
+  choices: List<Text>,
+  decoys: List<Decoy>,
+}
+
+pub data Decoy { item: Text, reason: Reason }
+
+pub data Reason {
+  // What the bank's similarity says of the answer and this decoy.
+  similarity: Percent,
+}
+
+pub Reason is Shown {
+  fn text(self) -> Text { "{@similarity}% like the answer" }
+}
+
+internal fn lay_out(rules: Rules, decoys: [Id], edit rng: random.Rng) -> Panel {
+  answer = rules.bank.items[rules.answer]
+  described = decoys.map(decoy => describe(rules, decoy))
+  var choices = described.map(decoy => decoy.item)
+  choices.push(answer)
+  rng.shuffle(edit choices)
+  Panel { answer, choices, decoys: described }
+}
+
+fn describe(rules: Rules, decoy: Id) -> Decoy {
+  reason = Reason { similarity: rules.bank.similarity(rules.answer, decoy) }
+  Decoy { item: rules.bank.items[decoy], reason }
+}

@@ -1,0 +1,41 @@
+// What a caller asks for, and whether some decoys are a fair reply.
+
+import ./bank { Bank, Id, Percent }
+
+// How much each decoy has to resemble the answer. Both ends are included, and higher is harder.
+pub data Band { low: Percent, high: Percent } where low <= high
+
+pub type DecoyCount = Size where it >= 1
+
+pub data Question { answer: Text, band: Band, decoy_count: DecoyCount = 3 }
+
+// One question's rules, with its answer looked up in the bank.
+internal data Rules { bank: read Bank, question: read Question, answer: Id }
+
+internal fn Rules.new(bank: Bank, question: Question) -> Rules {
+  Rules { bank, question, answer: bank.id_of(question.answer) }
+}
+
+internal fn Rules.is_in_band(self, item: Id) -> Bool {
+  @question.band.low <= @bank.similarity(@answer, item) <= @question.band.high
+}
+
+// Whether an item could be a decoy, given the right company.
+internal fn Rules.is_candidate(self, item: Id) -> Bool {
+  not @bank.are_equivalent(@answer, item) and @is_in_band(item)
+}
+
+// This has the last word on every panel, whatever proposed it.
+internal fn Rules.is_fair(self, decoys: [Id]) -> Bool {
+  decoys.size == @question.decoy_count
+    and decoys.all(decoy => @is_candidate(decoy))
+    and @are_distinct(decoys)
+}
+
+fn Rules.are_distinct(self, decoys: [Id]) -> Bool {
+  for at, decoy in decoys {
+    if decoys[..at].any(earlier => @bank.are_equivalent(earlier, decoy)) { return false }
+  }
+
+  true
+}

@@ -1,0 +1,27 @@
+import decoys { Band, Bank, Panel, Percent, Question }
+
+// Items whose names end in a number are as alike as their numbers are close.
+pub fn by_number(a: Str, b: Str) -> Percent { max(100 - (number(a) - number(b)).abs(), 0) }
+
+fn number(item: Str) -> Int {
+  item.trim_chars(ascii_set_where(c => not c.is_digit())).to_int() else panic("it has a number")
+}
+
+pub fn all_alike(_a: Str, _b: Str) -> Percent { 50 }
+
+pub fn bank_of(
+  items: Str,
+  take similarity: fn(Str, Str) -> Percent,
+  equivalents: [Str] = [],
+) -> Bank {
+  Bank(split(items), similarity, equivalents.map(set => split(set)))
+}
+
+fn split(items: Str) -> List<Text> { items.words().map(item => "{item}") }
+
+pub fn ask(answer: Str, decoy_count: Size, low: Percent = 0, high: Percent = 100) -> Question {
+  Question { answer, band: Band { low, high }, decoy_count }
+}
+
+// A panel's decoys, sorted and joined by spaces.
+pub fn decoys_in(panel: Panel) -> Text { panel.decoys.map(decoy => decoy.item).sorted().join(" ") }
