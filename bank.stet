@@ -10,6 +10,15 @@ pub type Percent = Int where 0 <= it <= 100
 // An item's position in the list that its bank was made from.
 pub type Id = Size
 
+// Something that a learner can see without knowing the answer, such as an item's length. Two items
+// share the trait if `value_of` gives them the same text.
+pub data Trait { name: Text, value_of: fn(Str) -> Text }
+
+// A trait's value for each of a bank's items.
+internal data Column { name: Text, values: List<Text> }
+
+internal fn Column.is_shared(self, a: Id, b: Id) -> Bool { @values[a] == @values[b] }
+
 // A mistake in what the caller passed.
 pub type Problem = duplicate_item(Text) | unknown_item(Text)
 
@@ -28,6 +37,7 @@ pub type Bank {
   similarity_of: fn(Str, Str) -> Percent,
   // Two items are equivalent if they have the same number here.
   meanings: List<Size>,
+  internal readonly traits: List<Column>,
 } where meanings.size == items.size
 
 // Sets of equivalents that share an item are merged. One that names an unknown item is refused,
@@ -36,10 +46,16 @@ pub fn Bank.new(
   take items: List<Text>,
   take similarity: fn(Str, Str) -> Percent,
   equivalents: [List<Text>] = [],
+  traits: [Trait] = [],
 ) -> Bank fails Problem {
   ids = index_items(items)
   meanings = group_meanings(ids, items.size, equivalents)
-  Bank { items, ids, similarity_of: similarity, meanings }
+  columns = traits.map(declared => tabulate(declared, items))
+  Bank { items, ids, similarity_of: similarity, meanings, traits: columns }
+}
+
+fn tabulate(declared: Trait, items: [Text]) -> Column {
+  Column { name: declared.name, values: items.map(item => declared.value_of(item)) }
 }
 
 fn index_items(items: [Text]) -> Map<Text, Id> {

@@ -6,6 +6,12 @@ pub type Obstacle =
   // Enough are in the band, but only `distinct` of them differ in meaning from the answer and from
   // each other.
   | too_many_equivalents(distinct: Size, needed: Size)
+  // Nothing that could be a decoy shares the answer's value of the trait with this name.
+  | giveaway(Text)
+  // Each trait can be matched, but one panel has no room to match them all.
+  | conflicting_traits
+  // The search took this many steps without an answer either way, so a panel may still exist.
+  | out_of_steps(Size)
 
 pub Obstacle is Shown {
   fn text(self) -> Text {
@@ -13,6 +19,9 @@ pub Obstacle is Shown {
       :too_few_in_band(found, needed) => "the band has {found} of the {needed} items needed"
       :too_many_equivalents(distinct, needed) =>
         "without equivalents, the band has {distinct} of the {needed} items needed"
+      :giveaway(name) => "no possible decoy has the answer's {name}"
+      :conflicting_traits => "no set of decoys matches all of the answer's traits"
+      :out_of_steps(steps) => "the search stopped at max_steps, which is {steps}"
     }
   }
 }

@@ -16,10 +16,16 @@ pub data Decoy { item: Text, reason: Reason }
 pub data Reason {
   // What the bank's similarity says of the answer and this decoy.
   similarity: Percent,
+  // The names of the traits that it shares with the answer, and so keeps from giving that away.
+  shared_traits: List<Text>,
 }
 
 pub Reason is Shown {
-  fn text(self) -> Text { "{@similarity}% like the answer" }
+  fn text(self) -> Text {
+    var text = "{@similarity}% like the answer"
+    if not @shared_traits.is_empty() { text.add("; same {@shared_traits.join(", ")}") }
+    text
+  }
 }
 
 internal fn lay_out(rules: Rules, decoys: [Id], edit rng: random.Rng) -> Panel {
@@ -32,6 +38,12 @@ internal fn lay_out(rules: Rules, decoys: [Id], edit rng: random.Rng) -> Panel {
 }
 
 fn describe(rules: Rules, decoy: Id) -> Decoy {
-  reason = Reason { similarity: rules.bank.similarity(rules.answer, decoy) }
+  reason = Reason {
+    similarity: rules.bank.similarity(rules.answer, decoy),
+    shared_traits: rules.bank.traits.filter_map(column => {
+      if column.is_shared(rules.answer, decoy) { some(column.name) } else { none }
+    }),
+  }
+
   Decoy { item: rules.bank.items[decoy], reason }
 }

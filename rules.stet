@@ -1,13 +1,19 @@
 // What a caller asks for, and whether some decoys are a fair reply.
 
-import ./bank { Bank, Id, Percent }
+import ./bank { Bank, Column, Id, Percent }
 
 // How much each decoy has to resemble the answer. Both ends are included, and higher is harder.
 pub data Band { low: Percent, high: Percent } where low <= high
 
 pub type DecoyCount = Size where it >= 1
 
-pub data Question { answer: Text, band: Band, decoy_count: DecoyCount = 3 }
+pub data Question {
+  answer: Text,
+  band: Band,
+  decoy_count: DecoyCount = 3,
+  // The most sets of decoys that a search may try, since ruling them all out can take years.
+  max_steps: Size = 50_000,
+}
 
 // One question's rules, with its answer looked up in the bank.
 internal data Rules { bank: read Bank, question: read Question, answer: Id }
@@ -30,6 +36,12 @@ internal fn Rules.is_fair(self, decoys: [Id]) -> Bool {
   decoys.size == @question.decoy_count
     and decoys.all(decoy => @is_candidate(decoy))
     and @are_distinct(decoys)
+    and not @bank.traits.any(column => @gives_away(column, decoys))
+}
+
+// Whether the answer would be the only choice with its value of this trait.
+internal fn Rules.gives_away(self, column: Column, decoys: [Id]) -> Bool {
+  not decoys.any(decoy => column.is_shared(@answer, decoy))
 }
 
 fn Rules.are_distinct(self, decoys: [Id]) -> Bool {

@@ -21,23 +21,74 @@ internal fn list_candidates(rules: Rules, edit rng: random.Rng) -> List<Id> {
 internal fn find_decoys(rules: Rules, candidates: [Id]) -> List<Id> fails Obstacle {
   if shortage(rules, candidates) is some(obstacle) { fail obstacle }
 
-  var decoys = List<Id>()
-  for candidate in candidates {
-    if decoys.size == rules.question.decoy_count { break }
-    if not decoys.any(decoy => rules.bank.are_equivalent(decoy, candidate)) {
-      decoys.push(candidate)
-    }
+  var search = Search { rules }
+  if search.extend(candidates) { return search.chosen }
+  fail Obstacle.conflicting_traits
+}
+
+type Search { rules: read Rules, chosen: List<Id> = [], steps: Size = 0 }
+
+// Completes the chosen decoys with items from `open`. If it returns false, it has ruled out every
+// way to do that, and left `chosen` as it was.
+fn Search.extend(edit self, open: [Id]) -> Bool fails Obstacle {
+  missing = @rules.question.decoy_count - @chosen.size
+  if missing == 0 { return @rules.is_fair(@chosen) }
+  if open.size < missing { return false }
+
+  var tried = Set<Id>()
+  for item in @next_choices(open, missing) {
+    @take_step()
+    if @extend_with(item, open, edit tried) { return true }
   }
 
-  if not rules.is_fair(decoys) { panic("there are enough distinct candidates") }
-  decoys
+  false
+}
+
+// `tried` has the items that were already tried at this depth. Every panel with one of those has
+// been ruled out, so deeper calls leave them out.
+fn Search.extend_with(edit self, item: Id, open: [Id], edit tried: Set<Id>) -> Bool {
+  tried.add(item)
+  @chosen.push(item)
+  rest = if @chosen.size == @rules.question.decoy_count {
+    List<Id>()
+  } else {
+    open.filter(other => not tried.has(other) and not @rules.bank.are_equivalent(item, other))
+  }
+
+  if @extend(rest) { return true }
+  _ = @chosen.pop()
+  false
+}
+
+// Returns some of `open`, at least one of which is in every fair panel. While a trait would give
+// the answer away, that's the items that match it, and the rarest such trait goes first.
+fn Search.next_choices(self, open: [Id], missing: Int) -> List<Id> {
+  var choices = copy open
+  for column in @rules.bank.traits {
+    if not @rules.gives_away(column, @chosen) { continue }
+
+    // The last decoy has to match every trait that's left.
+    pool = if missing == 1 { choices[..] } else { open }
+    matching = pool.filter(item => column.is_shared(@rules.answer, item))
+    if matching.size < choices.size { choices = matching }
+  }
+
+  choices
+}
+
+fn Search.take_step(edit self) {
+  if @steps >= @rules.question.max_steps { fail Obstacle.out_of_steps(@steps) }
+  @steps += 1
 }
 
 // Returns the obstacle, if counting is enough to show one.
 fn shortage(rules: Rules, candidates: [Id]) -> Obstacle? {
   needed = rules.question.decoy_count
   distinct = rules.bank.count_meanings(candidates)
-  if distinct >= needed { return none }
+  if distinct >= needed {
+    column = try rules.bank.traits.first_where(column => rules.gives_away(column, candidates))
+    return :giveaway(column.name)
+  }
 
   found =
     candidates.size + rules.bank.equivalents_of(rules.answer).count(item => rules.is_in_band(item))

@@ -1,4 +1,4 @@
-import decoys { Band, Bank, Panel, Percent, Question }
+import decoys { Band, Bank, Panel, Percent, Question, Trait }
 
 // Items whose names end in a number are as alike as their numbers are close.
 pub fn by_number(a: Str, b: Str) -> Percent { max(100 - (number(a) - number(b)).abs(), 0) }
@@ -13,8 +13,9 @@ pub fn bank_of(
   items: Str,
   take similarity: fn(Str, Str) -> Percent,
   equivalents: [Str] = [],
+  traits: [Trait] = [],
 ) -> Bank {
-  Bank(split(items), similarity, equivalents.map(set => split(set)))
+  Bank(split(items), similarity, equivalents.map(set => split(set)), traits)
 }
 
 fn split(items: Str) -> List<Text> { items.words().map(item => "{item}") }
@@ -25,3 +26,10 @@ pub fn ask(answer: Str, decoy_count: Size, low: Percent = 0, high: Percent = 100
 
 // A panel's decoys, sorted and joined by spaces.
 pub fn decoys_in(panel: Panel) -> Text { panel.decoys.map(decoy => decoy.item).sorted().join(" ") }
+
+// Traits that are an item's first, second and later letters, and are named "letter 0" and so on.
+pub fn letters(count: Size) -> List<Trait> {
+  List.filled_by(count, at => Trait { name: "letter {at}", value_of: letter(_, at) })
+}
+
+fn letter(item: Str, at: Int) -> Text { item[at..at + 1] }
