@@ -21,6 +21,7 @@ pub type Panel = panel.Panel
 pub type Decoy = panel.Decoy
 pub type Reason = panel.Reason
 pub type Obstacle = obstacle.Obstacle
+pub type Imbalance = obstacle.Imbalance
 pub type Unfilled = obstacle.Unfilled
 
 // Builds one panel. The same bank, question and seed always give the same one.

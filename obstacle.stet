@@ -10,8 +10,16 @@ pub type Obstacle =
   | giveaway(Text)
   // Each trait can be matched, but one panel has no room to match them all.
   | conflicting_traits
+  // The answer stands out of every panel that passes the other rules. This is how it stood out of
+  // the one that came nearest.
+  | unbalanced(Imbalance)
   // The search took this many steps without an answer either way, so a panel may still exist.
-  | out_of_steps(Size)
+  | out_of_steps(steps: Size, nearest_miss: Imbalance?)
+
+pub table Imbalance | description: Str {
+  obvious_center    | "the answer is the obvious center"
+  odd_one_out       | "the answer is the odd one out"
+}
 
 pub Obstacle is Shown {
   fn text(self) -> Text {
@@ -21,7 +29,10 @@ pub Obstacle is Shown {
         "without equivalents, the band has {distinct} of the {needed} items needed"
       :giveaway(name) => "no possible decoy has the answer's {name}"
       :conflicting_traits => "no set of decoys matches all of the answer's traits"
-      :out_of_steps(steps) => "the search stopped at max_steps, which is {steps}"
+      :unbalanced(imbalance) => "even with the best decoys, {imbalance.description}"
+      :out_of_steps(steps, none) => "the search stopped at max_steps ({steps})"
+      :out_of_steps(steps, some(imbalance)) =>
+        "the search stopped at max_steps ({steps}), and in its best try {imbalance.description}"
     }
   }
 }

@@ -1,6 +1,7 @@
 // What a caller asks for, and whether some decoys are a fair reply.
 
 import ./bank { Bank, Column, Id, Percent }
+import ./obstacle { Imbalance }
 
 // How much each decoy has to resemble the answer. Both ends are included, and higher is harder.
 pub data Band { low: Percent, high: Percent } where low <= high
@@ -11,6 +12,9 @@ pub data Question {
   answer: Text,
   band: Band,
   decoy_count: DecoyCount = 3,
+  // How far the answer's mean similarity to the other choices may be above every decoy's, or below.
+  // At 100, any panel is balanced.
+  margin: Percent = 5,
   // The most sets of decoys that a search may try, since ruling them all out can take years.
   max_steps: Size = 50_000,
 }
@@ -37,6 +41,7 @@ internal fn Rules.is_fair(self, decoys: [Id]) -> Bool {
     and decoys.all(decoy => @is_candidate(decoy))
     and @are_distinct(decoys)
     and not @bank.traits.any(column => @gives_away(column, decoys))
+    and @tilt(decoys) is none
 }
 
 // Whether the answer would be the only choice with its value of this trait.
@@ -50,4 +55,27 @@ fn Rules.are_distinct(self, decoys: [Id]) -> Bool {
   }
 
   true
+}
+
+// How a panel is unbalanced, and by how much.
+internal data Tilt { imbalance: Imbalance, excess: Int }
+
+// Returns none if the answer doesn't stand out from these decoys. There has to be at least one.
+internal fn Rules.tilt(self, decoys: [Id]) -> Tilt? {
+  choices = [@answer] + decoys
+  totals = choices.map(choice => @total_similarity(choice, choices))
+  highest = totals[1..].max() else panic("there is a decoy")
+  lowest = totals[1..].min() else panic("there is a decoy")
+
+  // Comparing totals and not means keeps this exact.
+  allowed = @question.margin * decoys.size
+  above = totals[0] - highest - allowed
+  below = lowest - totals[0] - allowed
+  if above > 0 { return Tilt { imbalance: :obvious_center, excess: above } }
+  if below > 0 { return Tilt { imbalance: :odd_one_out, excess: below } }
+  none
+}
+
+fn Rules.total_similarity(self, choice: Id, choices: [Id]) -> Int {
+  choices.sum(other => if other == choice { 0 } else { @bank.similarity(choice, other) })
 }

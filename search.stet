@@ -3,7 +3,7 @@
 import random
 import ./bank { Id }
 import ./obstacle { Obstacle }
-import ./rules { Rules }
+import ./rules { Rules, Tilt }
 
 // Returns every item that could be a decoy, in the order to try them. All of the band is equally
 // good, so the order is random, and a learner can't memorize an answer's company.
@@ -23,10 +23,17 @@ internal fn find_decoys(rules: Rules, candidates: [Id]) -> List<Id> fails Obstac
 
   var search = Search { rules }
   if search.extend(candidates) { return search.chosen }
+  if search.nearest_miss is some(tilt) { fail Obstacle.unbalanced(tilt.imbalance) }
   fail Obstacle.conflicting_traits
 }
 
-type Search { rules: read Rules, chosen: List<Id> = [], steps: Size = 0 }
+type Search {
+  rules: read Rules,
+  chosen: List<Id> = [],
+  steps: Size = 0,
+  // The least tilt of any full panel that passed the other rules.
+  nearest_miss: Tilt? = none,
+}
 
 // Completes the chosen decoys with items from `open`. If it returns false, it has ruled out every
 // way to do that, and left `chosen` as it was.
@@ -35,9 +42,19 @@ fn Search.extend(edit self, open: [Id]) -> Bool fails Obstacle {
   if missing == 0 { return @rules.is_fair(@chosen) }
   if open.size < missing { return false }
 
-  var tried = Set<Id>()
+  // A panel that's balanced at each size is the quickest to finish. But a later decoy can make up
+  // for a tilt, so the items that cause one are only put off.
+  var tried = Set<Id>(), put_off = List<(Int, Id)>()
   for item in @next_choices(open, missing) {
-    @take_step()
+    match @tilt_with(item) {
+      none => if @extend_with(item, open, edit tried) { return true }
+      some(tilt) if missing > 1 => put_off.push((tilt.excess, item))
+      some(tilt) => @note_miss(tilt)
+    }
+  }
+
+  put_off.sort_by_int(((excess, _)) => excess)
+  for (_, item) in put_off {
     if @extend_with(item, open, edit tried) { return true }
   }
 
@@ -76,9 +93,19 @@ fn Search.next_choices(self, open: [Id], missing: Int) -> List<Id> {
   choices
 }
 
-fn Search.take_step(edit self) {
-  if @steps >= @rules.question.max_steps { fail Obstacle.out_of_steps(@steps) }
+// Weighs the chosen decoys with one more, which takes a step.
+fn Search.tilt_with(edit self, item: Id) -> Tilt? {
+  if @steps >= @rules.question.max_steps {
+    fail Obstacle.out_of_steps(@steps, @nearest_miss?.imbalance)
+  }
+
   @steps += 1
+  @rules.tilt(@chosen + [item])
+}
+
+fn Search.note_miss(edit self, tilt: Tilt) {
+  if @nearest_miss is some(nearest) and nearest.excess <= tilt.excess { return }
+  @nearest_miss = tilt
 }
 
 // Returns the obstacle, if counting is enough to show one.

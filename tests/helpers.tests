@@ -20,8 +20,9 @@ pub fn bank_of(
 
 fn split(items: Str) -> List<Text> { items.words().map(item => "{item}") }
 
+// A question that any balance satisfies, so that a test can look at one rule at a time.
 pub fn ask(answer: Str, decoy_count: Size, low: Percent = 0, high: Percent = 100) -> Question {
-  Question { answer, band: Band { low, high }, decoy_count }
+  Question { answer, band: Band { low, high }, decoy_count, margin: 100 }
 }
 
 // A panel's decoys, sorted and joined by spaces.

@@ -35,7 +35,7 @@ test "traits that can't all be matched at once are reported" {
 test "a search that runs out of steps says so, and blames nothing else" {
   question = Question { ..ask("a", 3), max_steps: 2 }
   expect build_panel(bank_of("a b c d", all_alike), question, 0) fails Unfilled {
-    obstacle: :out_of_steps(2),
+    obstacle: :out_of_steps(2, none),
     ..,
   }
 }

@@ -1,0 +1,61 @@
+import decoys { Band, Percent, Question, Unfilled, build_panel }
+import decoys/words
+import ./helpers { ask, bank_of, by_number, decoys_in }
+
+fn within(margin: Percent, answer: Str, decoy_count: Size) -> Question {
+  Question { ..ask(answer, decoy_count), margin }
+}
+
+test "decoys that are each one edit from the answer point to it" {
+  bank = bank_of("cat bat cot cap", words.by_spelling)
+  expect build_panel(
+    bank,
+    Question { answer: "cat", band: Band { low: 60, high: 70 } },
+    0,
+  ) fails Unfilled { obstacle: :unbalanced(:obvious_center), .. }
+}
+
+test "decoys that resemble each other as much as the answer hide it" {
+  bank = bank_of("cat bat cot cap hat mat", words.by_spelling)
+  expect decoys_in(build_panel(bank, within(5, "cat", 3), each(0..20))) == "bat hat mat"
+}
+
+test "decoys that huddle together leave the answer out" {
+  expect build_panel(bank_of("10 50 51 52", by_number), within(5, "10", 3), 0) fails Unfilled {
+    obstacle: :unbalanced(:odd_one_out),
+    ..,
+  }
+}
+
+test "a lead or a lag of exactly the margin is allowed" {
+  // The means are 85, 90 and 85.
+  centered = bank_of("40 50 60", by_number)
+  expect decoys_in(build_panel(centered, within(5, "50", 2), 0)) == "40 60"
+  expect build_panel(centered, within(4, "50", 2), 0) fails Unfilled {
+    obstacle: :unbalanced(:obvious_center),
+    ..,
+  }
+
+  // The means are 75, 85 and 80.
+  apart = bank_of("30 50 60", by_number)
+  expect decoys_in(build_panel(apart, within(5, "30", 2), 0)) == "50 60"
+  expect build_panel(apart, within(4, "30", 2), 0) fails Unfilled {
+    obstacle: :unbalanced(:odd_one_out),
+    ..,
+  }
+}
+
+test "a third decoy can balance two that aren't" {
+  // With any two of these, 50 is in the middle or far out at one end.
+  bank = bank_of("20 50 70 71", by_number)
+  expect build_panel(bank, within(0, "50", 2), 0) fails Unfilled { obstacle: :unbalanced(_), .. }
+  expect decoys_in(build_panel(bank, within(0, "50", 3), each(0..6))) == "20 70 71"
+}
+
+test "a search that runs out of steps says what was wrong so far" {
+  question = Question { ..within(5, "10", 3), max_steps: 8 }
+  expect build_panel(bank_of("10 50 51 52 53", by_number), question, 0) fails Unfilled {
+    obstacle: :out_of_steps(8, some(:odd_one_out)),
+    ..,
+  }
+}
