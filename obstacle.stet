@@ -19,6 +19,7 @@ pub type Obstacle =
 pub table Imbalance | description: Str {
   obvious_center    | "the answer is the obvious center"
   odd_one_out       | "the answer is the odd one out"
+  converging_traits | "the decoys' traits point to the answer"
 }
 
 pub Obstacle is Shown {

@@ -13,8 +13,11 @@ pub data Question {
   band: Band,
   decoy_count: DecoyCount = 3,
   // How far the answer's mean similarity to the other choices may be above every decoy's, or below.
-  // At 100, any panel is balanced.
+  // At 100, it may be any distance.
   margin: Percent = 5,
+  // Whether some decoy has to share as many traits with the other choices as the answer does. If
+  // one decoy has the answer's length and another its first letter, they point to it between them.
+  balances_traits: Bool = true,
   // The most sets of decoys that a search may try, since ruling them all out can take years.
   max_steps: Size = 50_000,
 }
@@ -73,9 +76,18 @@ internal fn Rules.tilt(self, decoys: [Id]) -> Tilt? {
   below = lowest - totals[0] - allowed
   if above > 0 { return Tilt { imbalance: :obvious_center, excess: above } }
   if below > 0 { return Tilt { imbalance: :odd_one_out, excess: below } }
-  none
+  if not @question.balances_traits { return none }
+
+  most = decoys.map(decoy => @total_shared(decoy, choices)).max() else panic("there is a decoy")
+  lead = @total_shared(@answer, choices) - most
+  if lead > 0 { Tilt { imbalance: :converging_traits, excess: lead } } else { none }
 }
 
 fn Rules.total_similarity(self, choice: Id, choices: [Id]) -> Int {
   choices.sum(other => if other == choice { 0 } else { @bank.similarity(choice, other) })
+}
+
+// This counts a choice's matches with itself too, which adds the same to every total.
+fn Rules.total_shared(self, choice: Id, choices: [Id]) -> Int {
+  choices.sum(other => @bank.traits.count(column => column.is_shared(choice, other)))
 }

@@ -1,6 +1,6 @@
 import decoys { Band, Percent, Question, Unfilled, build_panel }
 import decoys/words
-import ./helpers { ask, bank_of, by_number, decoys_in }
+import ./helpers { all_alike, ask, bank_of, by_number, decoys_in, letters }
 
 fn within(margin: Percent, answer: Str, decoy_count: Size) -> Question {
   Question { ..ask(answer, decoy_count), margin }
@@ -58,4 +58,18 @@ test "a search that runs out of steps says what was wrong so far" {
     obstacle: :out_of_steps(8, some(:odd_one_out)),
     ..,
   }
+}
+
+test "decoys that each have a different part of the answer point to it" {
+  question = Question { ..ask("aa", 3), balances_traits: true }
+  pointing = bank_of("aa ab ba cc", all_alike, traits: letters(2))
+  expect build_panel(pointing, question, 0) fails Unfilled {
+    obstacle: :unbalanced(:converging_traits),
+    ..,
+  }
+
+  expect decoys_in(build_panel(pointing, ask("aa", 3), 0)) == "ab ba cc"
+
+  square = bank_of("aa ab ba cc bb", all_alike, traits: letters(2))
+  expect decoys_in(build_panel(square, question, each(0..20))) == "ab ba bb"
 }

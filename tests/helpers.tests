@@ -22,7 +22,7 @@ fn split(items: Str) -> List<Text> { items.words().map(item => "{item}") }
 
 // A question that any balance satisfies, so that a test can look at one rule at a time.
 pub fn ask(answer: Str, decoy_count: Size, low: Percent = 0, high: Percent = 100) -> Question {
-  Question { answer, band: Band { low, high }, decoy_count, margin: 100 }
+  Question { answer, band: Band { low, high }, decoy_count, margin: 100, balances_traits: false }
 }
 
 // A panel's decoys, sorted and joined by spaces.
