@@ -1,0 +1,126 @@
+// A slow, plain statement of the rules, which calls none of the package's code to judge a panel.
+
+import decoys { Band, Bank, Imbalance, Percent, Question, Trait }
+import random
+
+// Each item is named by its number.
+pub data World {
+  size: Size,
+  similarities: List<List<Percent>>,
+  equivalents: List<List<Int>>,
+  traits: List<List<Int>>,
+}
+
+// Generated lists would seldom make a square table, so a world is grown from a seed. Half of them
+// have a similarity that differs by direction.
+pub fn random_world(edit rng: random.Rng, max_size: Size) -> World {
+  size = rng.between(2, max_size)
+  var similarities =
+    List.filled_by(size, _ => List.filled_by(size, _ => Percent(10 * rng.below(11))))
+  if rng.chance(0.5) {
+    for a in 0..size {
+      for b in 0..a { similarities[a][b] = similarities[b][a] }
+    }
+  }
+
+  equivalents =
+    List.filled_by(rng.below(3), _ => List.filled_by(rng.between(2, 3), _ => rng.below(size)))
+  traits = List.filled_by(rng.below(4), _ => List.filled_by(size, _ => rng.below(2)))
+  World { size, similarities, equivalents, traits }
+}
+
+pub fn random_question(edit rng: random.Rng, world: World, max_decoys: Size) -> Question {
+  Question {
+    answer: "{rng.below(world.size)}",
+    band: Band { low: 10 * rng.below(4), high: 100 - 10 * rng.below(4) },
+    decoy_count: rng.between(1, max_decoys),
+    margin: [0, 5, 20, 100][rng.below(4)],
+    balances_traits: rng.chance(0.5),
+  }
+}
+
+pub fn number(item: Str) -> Int { item.to_int() else panic("an item is named by its number") }
+
+fn look_up(a: Str, b: Str, rows: List<List<Percent>>) -> Percent { rows[number(a)][number(b)] }
+
+fn value_in(item: Str, values: List<Int>) -> Text { "{values[number(item)]}" }
+
+pub fn World.bank(self) -> Bank {
+  Bank(
+    List.filled_by(@size, n => "{n}"),
+    look_up(_, _, @similarities),
+    @equivalents.map(set => set.map(n => "{n}")),
+    List.filled_by(@traits.size, at => Trait { name: "{at}", value_of: value_in(_, @traits[at]) }),
+  )
+}
+
+pub fn World.are_equivalent(self, a: Int, b: Int) -> Bool {
+  var same = Set.of([a])
+  for _ in @equivalents {
+    for set in @equivalents {
+      if set.any(item => same.has(item)) { same.extend(set) }
+    }
+  }
+
+  same.has(b)
+}
+
+// The items in the band, apart from the answer.
+pub fn World.in_band(self, question: Question) -> List<Int> {
+  answer = number(question.answer)
+  List.filled_by(@size, n => Int(n)).filter(item => {
+    item != answer and question.band.low <= @similarities[answer][item] <= question.band.high
+  })
+}
+
+pub fn World.has_equivalents(self, choices: [Int]) -> Bool {
+  for at, a in choices {
+    if choices[at + 1..].any(b => @are_equivalent(a, b)) { return true }
+  }
+
+  false
+}
+
+// In this and the functions below, the answer is the first choice.
+pub fn World.has_giveaway(self, choices: [Int]) -> Bool {
+  @traits.any(values => choices.count(choice => values[choice] == values[choices[0]]) == 1)
+}
+
+pub fn World.is_tilted(self, question: Question, choices: [Int], imbalance: Imbalance) -> Bool {
+  means = choices.map(a => {
+    F64(choices.filter(b => b != a).sum(b => @similarities[a][b])) / F64(choices.size - 1)
+  })
+
+  shared = choices.map(a => {
+    @traits.sum(values => choices.count(b => b != a and values[a] == values[b]))
+  })
+
+  // The extra is for rounding, and is less than any real gap.
+  margin = F64(question.margin) + 0.001
+  match imbalance {
+    :obvious_center => means[1..].all(mean => means[0] > mean + margin)
+    :odd_one_out => means[1..].all(mean => means[0] < mean - margin)
+    :converging_traits => question.balances_traits and shared[1..].all(count => shared[0] > count)
+  }
+}
+
+// Every panel of the right size whose decoys are in the band, with no equivalents.
+pub fn World.distinct_panels(self, question: Question) -> List<List<Int>> {
+  var panels: List<List<Int>> = [[number(question.answer)]]
+  for item in @in_band(question) {
+    panels.append(panels.map(choices => choices + [item]))
+    panels.retain(choices => choices.size <= question.decoy_count + 1)
+  }
+
+  panels.filter(
+    choices => choices.size == question.decoy_count + 1 and not @has_equivalents(choices)
+  )
+}
+
+// The decoys of each fair panel, in rising order.
+pub fn World.fair_decoys(self, question: Question) -> List<List<Int>> {
+  @distinct_panels(question)
+    .filter(choices => not @has_giveaway(choices))
+    .filter(choices => not Imbalance.all.any(imbalance => @is_tilted(question, choices, imbalance)))
+    .map(choices => copy choices[1..])
+}
