@@ -1,7 +1,11 @@
 // The items that panels are drawn from, and all that's known about them.
 
+part learning
+
 import graph
+import json { Json }
 import unicode
+import ./panel { Panel }
 
 // How alike two items are, from 0 for nothing in common to 100 for indistinguishable. Whole numbers
 // keep the comparisons at the edge of a band exact.
@@ -20,13 +24,21 @@ internal data Column { name: Text, values: List<Text> }
 internal fn Column.is_shared(self, a: Id, b: Id) -> Bool { @values[a] == @values[b] }
 
 // A mistake in what the caller passed.
-pub type Problem = duplicate_item(Text) | unknown_item(Text)
+pub type Problem =
+  | duplicate_item(Text)
+  | unknown_item(Text)
+  | not_a_choice(Text)
+  | confused_with_itself(Text)
+  | count_too_large(Text)
 
 pub Problem is Shown {
   fn text(self) -> Text {
     match self {
       :duplicate_item(item) => "\"{item}\" is listed twice"
       :unknown_item(item) => "\"{item}\" isn't one of the bank's items"
+      :not_a_choice(item) => "\"{item}\" isn't one of the panel's choices"
+      :confused_with_itself(item) => "\"{item}\" can't be confused with itself"
+      :count_too_large(item) => "a count for \"{item}\" would be more than 2^56"
     }
   }
 }
@@ -38,6 +50,8 @@ pub type Bank {
   // Two items are equivalent if they have the same number here.
   meanings: List<Size>,
   internal readonly traits: List<Column>,
+  // The key is an answer and then a decoy.
+  confusions: Map<(Id, Id), Counts> = Map(),
 } where meanings.size == items.size
 
 // Sets of equivalents that share an item are merged. One that names an unknown item is refused,
@@ -81,6 +95,8 @@ fn group_meanings(ids: Map<Text, Id>, item_count: Size, equivalents: [List<Text>
 fn look_up(ids: Map<Text, Id>, item: Str) -> Id {
   ids.get(item) else fail Problem.unknown_item(item)
 }
+
+pub fn Bank.has(self, item: Str) -> Bool { @ids.has(item) }
 
 internal fn Bank.id_of(self, item: Str) -> Id { look_up(@ids, item) }
 

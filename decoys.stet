@@ -15,6 +15,7 @@ pub type Bank = bank.Bank
 pub type Percent = bank.Percent
 pub type Problem = bank.Problem
 pub type Trait = bank.Trait
+pub type Tally = bank.Tally
 pub type Band = rules.Band
 pub type Question = rules.Question
 pub type Panel = panel.Panel

@@ -1,10 +1,11 @@
 // A finished panel, with the reason for each of its decoys.
 
+import json { Json }
 import random
 import ./bank { Id, Percent }
 import ./rules { Rules }
 
-pub data Panel {
+pub data Panel is Json {
   answer: Text,
   // The answer and the decoys, in a random order. This is the only field to show a learner.
   choices: List<Text>,
@@ -13,9 +14,13 @@ pub data Panel {
 
 pub data Decoy { item: Text, reason: Reason }
 
-pub data Reason {
+pub data Reason is Json {
   // What the bank's similarity says of the answer and this decoy.
   similarity: Percent,
+  // The similarity, raised by the reported confusions. This is what's in the band.
+  resemblance: Percent,
+  times_picked: Size,
+  times_passed: Size,
   // The names of the traits that it shares with the answer, and so keeps from giving that away.
   shared_traits: List<Text>,
 }
@@ -23,6 +28,11 @@ pub data Reason {
 pub Reason is Shown {
   fn text(self) -> Text {
     var text = "{@similarity}% like the answer"
+    if @times_picked > 0 {
+      showings = (@times_picked + @times_passed).with_noun("showing", "showings")
+      text.add("; picked in {@times_picked} of {showings}, so it counts as {@resemblance}%")
+    }
+
     if not @shared_traits.is_empty() { text.add("; same {@shared_traits.join(", ")}") }
     text
   }
@@ -38,8 +48,12 @@ internal fn lay_out(rules: Rules, decoys: [Id], edit rng: random.Rng) -> Panel {
 }
 
 fn describe(rules: Rules, decoy: Id) -> Decoy {
+  counts = rules.bank.counts(rules.answer, decoy)
   reason = Reason {
     similarity: rules.bank.similarity(rules.answer, decoy),
+    resemblance: rules.bank.resemblance(rules.answer, decoy),
+    times_picked: counts.picked,
+    times_passed: counts.passed,
     shared_traits: rules.bank.traits.filter_map(column => {
       if column.is_shared(rules.answer, decoy) { some(column.name) } else { none }
     }),

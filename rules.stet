@@ -30,7 +30,7 @@ internal fn Rules.new(bank: Bank, question: Question) -> Rules {
 }
 
 internal fn Rules.is_in_band(self, item: Id) -> Bool {
-  @question.band.low <= @bank.similarity(@answer, item) <= @question.band.high
+  @question.band.low <= @bank.resemblance(@answer, item) <= @question.band.high
 }
 
 // Whether an item could be a decoy, given the right company.
@@ -83,6 +83,7 @@ internal fn Rules.tilt(self, decoys: [Id]) -> Tilt? {
   if lead > 0 { Tilt { imbalance: :converging_traits, excess: lead } } else { none }
 }
 
+// This leaves out confusions, since it stands for what someone can see by comparing the choices.
 fn Rules.total_similarity(self, choice: Id, choices: [Id]) -> Int {
   choices.sum(other => if other == choice { 0 } else { @bank.similarity(choice, other) })
 }

@@ -5,8 +5,9 @@ import ./bank { Id }
 import ./obstacle { Obstacle }
 import ./rules { Rules, Tilt }
 
-// Returns every item that could be a decoy, in the order to try them. All of the band is equally
-// good, so the order is random, and a learner can't memorize an answer's company.
+// Returns every item that could be a decoy, in the order to try them. Those that fool people most
+// often come first. The rest of the band is equally good, so its order is random, and a learner
+// can't memorize an answer's company.
 internal fn list_candidates(rules: Rules, edit rng: random.Rng) -> List<Id> {
   var candidates = List<Id>()
   for item in 0..rules.bank.items.size {
@@ -14,6 +15,7 @@ internal fn list_candidates(rules: Rules, edit rng: random.Rng) -> List<Id> {
   }
 
   rng.shuffle(edit candidates)
+  candidates.sort_by_int(item => -rules.bank.counts(rules.answer, item).share_of(100))
   candidates
 }
 

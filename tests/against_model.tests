@@ -11,6 +11,8 @@ fn check_panel(world: World, question: Question, panel: Panel) {
   for decoy in panel.decoys {
     item = number(decoy.item)
     expect decoy.reason.similarity == world.similarities[answer][item]
+    expect decoy.reason.resemblance == world.resemblance(answer, item)
+    expect decoy.reason.times_picked == world.confusions.count(pair => pair == (answer, item))
     for at, values in world.traits {
       expect decoy.reason.shared_traits.has("{at}") == (values[item] == values[answer])
     }

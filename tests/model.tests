@@ -9,6 +9,8 @@ pub data World {
   similarities: List<List<Percent>>,
   equivalents: List<List<Int>>,
   traits: List<List<Int>>,
+  // Each is an answer, and what was mistaken for it.
+  confusions: List<(Int, Int)>,
 }
 
 // Generated lists would seldom make a square table, so a world is grown from a seed. Half of them
@@ -26,7 +28,8 @@ pub fn random_world(edit rng: random.Rng, max_size: Size) -> World {
   equivalents =
     List.filled_by(rng.below(3), _ => List.filled_by(rng.between(2, 3), _ => rng.below(size)))
   traits = List.filled_by(rng.below(4), _ => List.filled_by(size, _ => rng.below(2)))
-  World { size, similarities, equivalents, traits }
+  pairs = List.filled_by(rng.below(20), _ => (Int(rng.below(size)), Int(rng.below(size))))
+  World { size, similarities, equivalents, traits, confusions: pairs.filter(((a, b)) => a != b) }
 }
 
 pub fn random_question(edit rng: random.Rng, world: World, max_decoys: Size) -> Question {
@@ -46,12 +49,21 @@ fn look_up(a: Str, b: Str, rows: List<List<Percent>>) -> Percent { rows[number(a
 fn value_in(item: Str, values: List<Int>) -> Text { "{values[number(item)]}" }
 
 pub fn World.bank(self) -> Bank {
-  Bank(
+  var bank = Bank(
     List.filled_by(@size, n => "{n}"),
     look_up(_, _, @similarities),
     @equivalents.map(set => set.map(n => "{n}")),
     List.filled_by(@traits.size, at => Trait { name: "{at}", value_of: value_in(_, @traits[at]) }),
   )
+
+  for (answer, mistaken) in @confusions { bank.report_confusion("{answer}", "{mistaken}") }
+  bank
+}
+
+// The mean of three showings at the similarity, and one at 100 for each confusion.
+pub fn World.resemblance(self, answer: Int, decoy: Int) -> Int {
+  times = @confusions.count(pair => pair == (answer, decoy))
+  (3 * @similarities[answer][decoy] + 100 * times) / (3 + times)
 }
 
 pub fn World.are_equivalent(self, a: Int, b: Int) -> Bool {
@@ -69,7 +81,7 @@ pub fn World.are_equivalent(self, a: Int, b: Int) -> Bool {
 pub fn World.in_band(self, question: Question) -> List<Int> {
   answer = number(question.answer)
   List.filled_by(@size, n => Int(n)).filter(item => {
-    item != answer and question.band.low <= @similarities[answer][item] <= question.band.high
+    item != answer and question.band.low <= @resemblance(answer, item) <= question.band.high
   })
 }
 
