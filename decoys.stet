@@ -2,12 +2,12 @@
 
 pub module
 
-import random
 import ./bank
+import ./batch
 import ./obstacle
 import ./panel
-import ./rules { Rules }
-import ./search
+import ./plan
+import ./rules
 
 pub type DecoyCount = rules.DecoyCount
 
@@ -18,6 +18,8 @@ pub type Trait = bank.Trait
 pub type Tally = bank.Tally
 pub type Band = rules.Band
 pub type Question = rules.Question
+pub type ReuseLimits = plan.ReuseLimits
+pub type Outcome = batch.Outcome
 pub type Panel = panel.Panel
 pub type Decoy = panel.Decoy
 pub type Reason = panel.Reason
@@ -25,17 +27,21 @@ pub type Obstacle = obstacle.Obstacle
 pub type Imbalance = obstacle.Imbalance
 pub type Unfilled = obstacle.Unfilled
 
-// Builds one panel. The same bank, question and seed always give the same one.
+// Returns an outcome for each question, in order. If the limits can't cover them all, the earlier
+// questions come first. The same arguments always give the same outcomes.
+pub fn build_batch(
+  bank: Bank,
+  questions: [Question],
+  seed: Int,
+  reuse: ReuseLimits = ReuseLimits {},
+) -> List<Outcome> fails Problem {
+  batch.build(bank, questions, seed, reuse)
+}
+
+// Builds one panel, as a batch of its own.
 pub fn build_panel(bank: Bank, question: Question, seed: Int) -> Panel fails Problem | Unfilled {
-  rules = Rules(bank, question)
-
-  // Each answer has its own stream, or a caller who keeps one seed would find every answer in the
-  // same position.
-  var rng = random.stream(seed, rules.answer)
-  candidates = search.list_candidates(rules, edit rng)
-  decoys = search.find_decoys(rules, candidates) catch obstacle {
-    fail Unfilled { answer: question.answer, obstacle }
+  match build_batch(bank, [question], seed)[0] {
+    :filled(filled) => filled
+    :unfilled(unfilled) => fail unfilled
   }
-
-  panel.lay_out(rules, decoys, edit rng)
 }

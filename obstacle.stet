@@ -13,6 +13,9 @@ pub type Obstacle =
   // The answer stands out of every panel that passes the other rules. This is how it stood out of
   // the one that came nearest.
   | unbalanced(Imbalance)
+  // The panel could be filled by itself, but only with some of these items, which have all reached
+  // their limits in this batch.
+  | reuse_limit(List<Text>)
   // The search took this many steps without an answer either way, so a panel may still exist.
   | out_of_steps(steps: Size, nearest_miss: Imbalance?)
 
@@ -31,11 +34,18 @@ pub Obstacle is Shown {
       :giveaway(name) => "no possible decoy has the answer's {name}"
       :conflicting_traits => "no set of decoys matches all of the answer's traits"
       :unbalanced(imbalance) => "even with the best decoys, {imbalance.description}"
+      :reuse_limit(items) => "it needs an item that's at its reuse limit: {first_few(items)}"
       :out_of_steps(steps, none) => "the search stopped at max_steps ({steps})"
       :out_of_steps(steps, some(imbalance)) =>
         "the search stopped at max_steps ({steps}), and in its best try {imbalance.description}"
     }
   }
+}
+
+fn first_few(items: [Text]) -> Text {
+  shown = items.first_items(5)
+  if shown.size == items.size { return shown.join(", ") }
+  "{shown.join(", ")} or {items.size - shown.size} more"
 }
 
 pub data Unfilled { answer: Text, obstacle: Obstacle }

@@ -44,6 +44,7 @@ fn check_obstacle(world: World, question: Question, obstacle: Obstacle) {
     :conflicting_traits => expect masked.is_empty() and not distinct.is_empty()
     :unbalanced(imbalance) =>
       expect masked.any(choices => world.is_tilted(question, choices, imbalance))
+    :reuse_limit(_) => panic("one panel has no limits")
     :out_of_steps(_, _) => panic("a world this small is searched in full")
   }
 }
@@ -54,6 +55,7 @@ table kind_of(obstacle: Obstacle) -> Str {
   :giveaway(_)                => "giveaway"
   :conflicting_traits         => "conflict"
   :unbalanced(imbalance)      => imbalance.name
+  :reuse_limit(_)             => "reuse"
   :out_of_steps(_, _)         => "steps"
 }
 

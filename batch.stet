@@ -1,0 +1,70 @@
+// Fills a batch's panels, in the order of its questions.
+
+import random
+import ./bank { Bank, Id }
+import ./obstacle { Obstacle, Unfilled }
+import ./panel { Panel }
+import ./plan { Plan, ReuseLimits }
+import ./rules { Question, Rules }
+import ./search
+
+pub type Outcome = filled(Panel) | unfilled(Unfilled)
+
+internal fn build(
+  bank: Bank,
+  questions: [Question],
+  seed: Int,
+  reuse: ReuseLimits,
+) -> List<Outcome> {
+  var rules = List<Rules>()
+  for question in questions { rules.push(Rules(bank, question)) }
+
+  var batch = Batch { plan: Plan(bank, rules, reuse), seed }
+  var obstacles = Map<Size, Obstacle>()
+  for at in 0..questions.size {
+    batch.fill(at) catch obstacle { obstacles[at] = obstacle }
+  }
+
+  List.filled_by(questions.size, at => match obstacles.get(at) {
+    some(obstacle) => Outcome.unfilled(Unfilled { answer: questions[at].answer, obstacle })
+    none => Outcome.filled(batch.lay_out(at))
+  })
+}
+
+type Batch { plan: Plan, seed: Int }
+
+type Purpose = choosing | laying_out
+
+// The stream depends on the answer, or a caller who keeps one seed would find every first answer in
+// the same position.
+fn Batch.rng(self, at: Size, purpose: Purpose) -> random.Rng {
+  rules = @plan.rules[at]
+  random.stream(@seed, 2 * (at * rules.bank.items.size + rules.answer) + Int(purpose))
+}
+
+fn Batch.candidates(self, at: Size) -> List<Id> {
+  var rng = @rng(at, :choosing)
+  search.list_candidates(@plan.rules[at], edit rng)
+}
+
+fn Batch.lay_out(self, at: Size) -> Panel {
+  var rng = @rng(at, :laying_out)
+  panel.lay_out(@plan.rules[at], @plan.decoys[at], edit rng)
+}
+
+fn Batch.fill(edit self, at: Size) fails Obstacle {
+  rules = @plan.rules[at]
+  candidates = @candidates(at)
+  free = candidates.filter(item => @plan.has_room(item))
+  used_up = candidates.filter(item => not @plan.has_room(item))
+  decoys = search.find_decoys(rules, free) catch obstacle {
+    if used_up.is_empty() { fail obstacle }
+
+    // If this fails too, then the limits aren't what's in the way.
+    _ = search.find_decoys(rules, free + used_up)
+    if obstacle is :out_of_steps(_, _) { fail obstacle }
+    fail Obstacle.reuse_limit(used_up.map(item => rules.bank.items[item]))
+  }
+
+  @plan.assign(at, decoys)
+}

@@ -1,0 +1,45 @@
+// The decoys that a batch's panels have so far, and how often each item has been used.
+
+import ./bank { Bank, Id }
+import ./rules { Rules }
+
+// The most panels of one batch in which an item may be a decoy. Being an answer doesn't count.
+pub data ReuseLimits {
+  // The limit for any item that `by_item` leaves out, or none for no limit.
+  each_item: Size? = none,
+  by_item: Map<Text, Size> = Map(),
+}
+
+internal type Plan {
+  internal readonly rules: List<Rules>,
+  // Each question's decoys. It has none until its panel is filled.
+  internal readonly decoys: List<List<Id>>,
+  limits: List<Size?>,
+  uses: List<Size>,
+}
+
+internal fn Plan.new(bank: Bank, take rules: List<Rules>, reuse: ReuseLimits) -> Plan {
+  for item, _ in reuse.by_item { _ = bank.id_of(item) }
+
+  Plan {
+    decoys: List.filled(rules.size, List<Id>()),
+    rules,
+    limits: bank.items.map(item => reuse.by_item.get(item) else reuse.each_item),
+    uses: List.filled(bank.items.size, Size(0)),
+  }
+}
+
+// Whether an item can be used this many more times.
+internal fn Plan.has_room(self, item: Id, times: Size = 1) -> Bool {
+  limit = @limits[item] else return true
+  @uses[item] + times <= limit
+}
+
+// Fills a question's panel. Every decoy comes in through here, so a search needn't be trusted.
+internal fn Plan.assign(edit self, at: Size, take decoys: List<Id>) {
+  require @decoys[at].is_empty()
+  require @rules[at].is_fair(decoys), decoys.all(decoy => @has_room(decoy))
+
+  for decoy in decoys { @uses[decoy] += 1 }
+  @decoys[at] = decoys
+}

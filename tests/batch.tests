@@ -1,0 +1,53 @@
+import decoys { Outcome, ReuseLimits, Unfilled, build_batch }
+import ./helpers { all_alike, ask, bank_of, by_number, decoys_in }
+
+fn summarize(outcomes: [Outcome]) -> List<Text> {
+  outcomes.map(outcome => match outcome {
+    :filled(panel) => decoys_in(panel)
+    :unfilled(unfilled) => "{unfilled}"
+  })
+}
+
+test "without limits, a decoy can be in every panel" {
+  outcomes = build_batch(bank_of("a b", all_alike), List.filled(3, ask("a", 1)), 0)
+  expect summarize(outcomes) == ["b", "b", "b"]
+}
+
+test "a limit holds across the batch, and being an answer isn't a use" {
+  questions = [ask("a", 1), ask("a", 1), ask("a", 1), ask("b", 1)]
+  outcomes = build_batch(bank_of("a b", all_alike), questions, 0, ReuseLimits { each_item: 2 })
+  expect summarize(outcomes)
+    == ["b", "b", `no panel for "a": it needs an item that's at its reuse limit: b`, "a"]
+}
+
+test "an item's own limit replaces the general one" {
+  reuse = ReuseLimits { each_item: 1, by_item: Map.of_pairs([("b", 0), ("c", 3)]) }
+  outcomes = build_batch(bank_of("a b c", all_alike), List.filled(3, ask("a", 1)), 0, reuse)
+  expect summarize(outcomes) == ["c", "c", "c"]
+}
+
+test "a panel that fails uses nothing up, and the limits aren't blamed for its own obstacle" {
+  questions = [ask("10", 1, 90, 90), ask("10", 3), ask("20", 2)]
+  outcomes = build_batch(bank_of("10 20 30", by_number), questions, 0, ReuseLimits { each_item: 1 })
+  expect outcomes[1] == :unfilled(Unfilled { answer: "10", obstacle: :too_few_in_band(2, 3) })
+  expect summarize(outcomes)[2] == "10 30"
+}
+
+test "a question that's asked again moves its answer around" {
+  var positions = Set<Int>()
+  for outcome in build_batch(bank_of("a b c d", all_alike), List.filled(40, ask("a", 3)), 0) {
+    if outcome is :filled(panel) { positions.add(try panel.choices.find("a")) }
+  }
+
+  expect positions.size == 4
+}
+
+test "a limit or a question for an unknown item is refused, and an empty batch isn't" {
+  bank = bank_of("a b", all_alike)
+  expect build_batch(bank, [], 0, ReuseLimits {
+    by_item: Map.of_pairs([("z", 0)]),
+  }) fails :unknown_item("z")
+
+  expect build_batch(bank, [ask("a", 1), ask("y", 1)], 0) fails :unknown_item("y")
+  expect build_batch(bank_of("", all_alike), [], 0).is_empty()
+}
