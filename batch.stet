@@ -1,12 +1,14 @@
 // Fills a batch's panels, in the order of its questions.
 
+part swaps
+
 import random
 import ./bank { Bank, Id }
 import ./obstacle { Obstacle, Unfilled }
 import ./panel { Panel }
 import ./plan { Plan, ReuseLimits }
 import ./rules { Question, Rules }
-import ./search
+import ./search { Steps }
 
 pub type Outcome = filled(Panel) | unfilled(Unfilled)
 
@@ -31,7 +33,12 @@ internal fn build(
   })
 }
 
-type Batch { plan: Plan, seed: Int }
+type Batch {
+  plan: Plan,
+  seed: Int,
+  // These are kept only for questions whose panels were asked to swap, since they can be long.
+  known_candidates: Map<Size, List<Id>> = Map(),
+}
 
 type Purpose = choosing | laying_out
 
@@ -57,13 +64,15 @@ fn Batch.fill(edit self, at: Size) fails Obstacle {
   candidates = @candidates(at)
   free = candidates.filter(item => @plan.has_room(item))
   used_up = candidates.filter(item => not @plan.has_room(item))
-  decoys = search.find_decoys(rules, free) catch obstacle {
+  decoys = search.find_with_all_steps(rules, free) catch obstacle {
     if used_up.is_empty() { fail obstacle }
 
     // If this fails too, then the limits aren't what's in the way.
-    _ = search.find_decoys(rules, free + used_up)
-    if obstacle is :out_of_steps(_, _) { fail obstacle }
-    fail Obstacle.reuse_limit(used_up.map(item => rules.bank.items[item]))
+    _ = search.find_with_all_steps(rules, free + used_up)
+    @rearrange(at, free + used_up) else {
+      if obstacle is :out_of_steps(_, _) { fail obstacle }
+      fail Obstacle.reuse_limit(used_up.map(item => rules.bank.items[item]))
+    }
   }
 
   @plan.assign(at, decoys)

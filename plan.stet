@@ -14,7 +14,7 @@ internal type Plan {
   internal readonly rules: List<Rules>,
   // Each question's decoys. It has none until its panel is filled.
   internal readonly decoys: List<List<Id>>,
-  limits: List<Size?>,
+  internal readonly limits: List<Size?>,
   uses: List<Size>,
 }
 
@@ -35,11 +35,27 @@ internal fn Plan.has_room(self, item: Id, times: Size = 1) -> Bool {
   @uses[item] + times <= limit
 }
 
-// Fills a question's panel. Every decoy comes in through here, so a search needn't be trusted.
-internal fn Plan.assign(edit self, at: Size, take decoys: List<Id>) {
-  require @decoys[at].is_empty()
-  require @rules[at].is_fair(decoys), decoys.all(decoy => @has_room(decoy))
+// For each item, the questions whose panels have it as a decoy.
+internal fn Plan.holders(self) -> List<List<Size>> {
+  var holders = List.filled(@uses.size, List<Size>())
+  for at, decoys in @decoys {
+    for decoy in decoys { holders[decoy].push(at) }
+  }
 
+  holders
+}
+
+// What a question's decoys would be with one replaced.
+internal fn Plan.swapped(self, at: Size, released: Id, taken: Id) -> List<Id> {
+  @decoys[at].map(decoy => if decoy == released { taken } else { decoy })
+}
+
+// Sets a question's decoys. Every decoy comes in through here, so a search needn't be trusted.
+internal fn Plan.assign(edit self, at: Size, take decoys: List<Id>) {
+  require @rules[at].is_fair(decoys)
+  require decoys.all(decoy => @decoys[at].has(decoy) or @has_room(decoy))
+
+  for decoy in @decoys[at] { @uses[decoy] -= 1 }
   for decoy in decoys { @uses[decoy] += 1 }
   @decoys[at] = decoys
 }

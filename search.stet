@@ -19,12 +19,29 @@ internal fn list_candidates(rules: Rules, edit rng: random.Rng) -> List<Id> {
   candidates
 }
 
+// How many sets of decoys a search may try, and how many it has.
+internal data Steps { limit: Size, taken: Size = 0 }
+
+internal fn Steps.take_one(edit self) -> Bool {
+  if @taken >= @limit { return false }
+  @taken += 1
+  true
+}
+
+internal fn find_with_all_steps(rules: Rules, candidates: [Id]) -> List<Id> fails Obstacle {
+  var steps = Steps { limit: rules.question.max_steps }
+  find_decoys(rules, candidates, edit steps)
+}
+
 // Returns a fair set of decoys, and prefers those that come early in `candidates`.
-internal fn find_decoys(rules: Rules, candidates: [Id]) -> List<Id> fails Obstacle {
+internal fn find_decoys(rules: Rules, candidates: [Id], edit steps: Steps) -> List<Id>
+    fails Obstacle {
   if shortage(rules, candidates) is some(obstacle) { fail obstacle }
 
-  var search = Search { rules }
-  if search.extend(candidates) { return search.chosen }
+  var search = Search { rules, steps }
+  is_found = search.extend(candidates)
+  steps = search.steps
+  if is_found { return search.chosen }
   if search.nearest_miss is some(tilt) { fail Obstacle.unbalanced(tilt.imbalance) }
   fail Obstacle.conflicting_traits
 }
@@ -32,7 +49,7 @@ internal fn find_decoys(rules: Rules, candidates: [Id]) -> List<Id> fails Obstac
 type Search {
   rules: read Rules,
   chosen: List<Id> = [],
-  steps: Size = 0,
+  steps: Steps,
   // The least tilt of any full panel that passed the other rules.
   nearest_miss: Tilt? = none,
 }
@@ -97,11 +114,10 @@ fn Search.next_choices(self, open: [Id], missing: Int) -> List<Id> {
 
 // Weighs the chosen decoys with one more, which takes a step.
 fn Search.tilt_with(edit self, item: Id) -> Tilt? {
-  if @steps >= @rules.question.max_steps {
-    fail Obstacle.out_of_steps(@steps, @nearest_miss?.imbalance)
+  if not @steps.take_one() {
+    fail Obstacle.out_of_steps(@steps.limit, @nearest_miss?.imbalance)
   }
 
-  @steps += 1
   @rules.tilt(@chosen + [item])
 }
 

@@ -1,4 +1,4 @@
-import decoys { Obstacle, Panel, Question, Unfilled, build_panel }
+import decoys { Obstacle, Panel, Question, ReuseLimits, Unfilled, build_batch, build_panel }
 import random
 import ./model { World, number, random_question, random_world }
 
@@ -81,4 +81,66 @@ test "the same holds in 3,000 fixed worlds, which end in every way" {
   var endings = Set<Text>()
   for seed in 0..3_000 { endings.add(check_world(seed)) }
   expect endings.size == 8
+}
+
+// Whether all these questions can have a panel at once, if each item has this much room.
+fn can_fill(world: World, questions: [Question], room: [Int]) -> Bool {
+  question = questions.first() else return true
+  world.fair_decoys(question).any(decoys => {
+    left = List.filled_by(room.size, item => room[item] - decoys.count(decoy => decoy == item))
+    left.all(count => count >= 0) and can_fill(world, questions[1..], left)
+  })
+}
+
+// In a plain world only the bands and the limits matter, and there no question is given up in vain.
+fn check_batch(seed: Int, is_plain: Bool) {
+  var rng = random.new(seed)
+  var world = random_world(edit rng, 7)
+  var questions = List.filled_by(rng.below(6), _ => random_question(edit rng, world, 3))
+  if is_plain {
+    world = World { ..world, equivalents: [], traits: [] }
+    for edit question in questions { question.margin = 100 }
+  }
+
+  limits = List.filled_by(world.size, _ => Size([0, 1, 1, 1, 2][rng.below(5)]))
+  by_item = Map.of_pairs(List.filled_by(world.size, item => ("{item}", limits[item])))
+  outcomes = build_batch(world.bank(), questions, seed, ReuseLimits { by_item })
+  expect outcomes.size == questions.size
+
+  var room = limits.map(limit => Int(limit))
+  for at, outcome in outcomes {
+    :filled(panel) = outcome else continue
+    check_panel(world, questions[at], panel)
+    for decoy in panel.decoys { room[number(decoy.item)] -= 1 }
+  }
+
+  expect room.all(count => count >= 0)
+
+  var filled = List<Question>()
+  for at, question in questions {
+    :unfilled(unfilled) = outcomes[at] else {
+      filled.push(question)
+      continue
+    }
+
+    expect unfilled.answer == question.answer
+    if unfilled.obstacle is :reuse_limit(items) {
+      panels = world.fair_decoys(question)
+      expect items.all(item => room[number(item)] == 0) and not panels.is_empty()
+      expect panels.all(decoys => decoys.any(decoy => items.has("{decoy}")))
+      if is_plain {
+        expect not can_fill(world, filled + [question], limits.map(n => Int(n)))
+      }
+    } else {
+      check_obstacle(world, question, unfilled.obstacle)
+    }
+  }
+}
+
+test "a batch is fair, keeps its limits and reports true obstacles" (seed: Int, is_plain: Bool) {
+  check_batch(seed, is_plain)
+}
+
+test "the same holds in 4,000 fixed batches" {
+  for seed in 0..4_000 { check_batch(seed, seed % 2 == 0) }
 }

@@ -1,5 +1,5 @@
 import decoys { Outcome, ReuseLimits, Unfilled, build_batch }
-import ./helpers { all_alike, ask, bank_of, by_number, decoys_in }
+import ./helpers { all_alike, ask, bank_of, by_number, decoys_in, letters }
 
 fn summarize(outcomes: [Outcome]) -> List<Text> {
   outcomes.map(outcome => match outcome {
@@ -50,4 +50,20 @@ test "a limit or a question for an unknown item is refused, and an empty batch i
 
   expect build_batch(bank, [ask("a", 1), ask("y", 1)], 0) fails :unknown_item("y")
   expect build_batch(bank_of("", all_alike), [], 0).is_empty()
+}
+
+test "earlier panels pass their decoys along, to make room for a later one" {
+  // Each question can have the item on either side of it, apart from the last.
+  bank = bank_of("0 5 10 15 20 25 30 35", by_number)
+  questions = ["5", "15", "25", "35"].map(answer => ask(answer, 1, 95, 95))
+  outcomes = build_batch(bank, questions, each(0..20), ReuseLimits { each_item: 1 })
+  expect summarize(outcomes) == ["0", "10", "20", "30"]
+}
+
+test "a panel won't give up the decoy that keeps it fair" {
+  bank = bank_of("a0 a10 b11 b12", by_number, traits: letters(1))
+  reuse = ReuseLimits { each_item: 1 }
+  outcomes = build_batch(bank, [ask("a0", 1), ask("a0", 1)], each(0..5), reuse)
+  expect summarize(outcomes)[0] == "a10"
+  expect outcomes[1] == :unfilled(Unfilled { answer: "a0", obstacle: :reuse_limit(["a10"]) })
 }

@@ -1,0 +1,98 @@
+// Makes room for a panel whose decoys earlier panels have used up, by giving those panels others.
+// One swap may need another, so this looks for chains of them, as a bipartite matching does.
+
+part of batch
+
+// The panel of question `at` gives up `released`.
+data Swap { at: Size, released: Id }
+
+// Returns decoys for question `at` that all have room, or none if it finds no way to free enough,
+// and then it changes nothing. Filled panels stay filled either way.
+fn Batch.rearrange(edit self, at: Size, candidates: [Id]) -> List<Id>? {
+  rules = @plan.rules[at]
+  var open = candidates.filter(item => @plan.limits[item] != 0)
+  var steps = Steps { limit: rules.question.max_steps }
+  loop {
+    decreases open.size
+
+    wanted = search.find_decoys(rules, open, edit steps) catch _ { return none }
+    before = copy @plan
+    stuck = @make_room(wanted, edit steps) else return wanted
+    @plan = before
+    open.retain(item => not stuck.has(item))
+  }
+}
+
+// Returns none once every wanted item has room. Otherwise it returns items that can't be freed
+// alongside the others, and one of those is wanted.
+fn Batch.make_room(edit self, wanted: [Id], edit steps: Steps) -> Set<Id>? {
+  for item in wanted {
+    if @plan.has_room(item) { continue }
+
+    var chains = Map<Id, Swap>()
+    if @find_chain(item, wanted, edit chains, edit steps) is some(end) {
+      @apply_chain(end, chains)
+    } else {
+      // Freeing any item that the search reached would have freed this one.
+      return Set.of([item] + chains.keys().filter(reached => not wanted.has(reached)))
+    }
+  }
+
+  none
+}
+
+// Searches breadth first for swaps that free `target`, and returns the spare item that the last of
+// them takes. `chains` gets each item that a panel could take, and what it would give up for it.
+fn Batch.find_chain(
+  edit self,
+  target: Id,
+  wanted: [Id],
+  edit chains: Map<Id, Swap>,
+  edit steps: Steps,
+) -> Id? {
+  holders = @plan.holders()
+  var is_reached = List.filled(holders.size, false), queue = Deque<Id>()
+  is_reached[target] = true
+  queue.push_back(target)
+  while queue.pop_front() is some(released) {
+    decreases queue.size + is_reached.count(reached => not reached)
+
+    for at in holders[released] {
+      // Two swaps that are each fair may not be fair together.
+      if chain_from(released, chains).any(((_, swap)) => swap.at == at) { continue }
+
+      if not @known_candidates.has(at) { @known_candidates[at] = @candidates(at) }
+      for taken in @known_candidates[at] {
+        if is_reached[taken] { continue }
+        if not steps.take_one() { return none }
+        if not @plan.rules[at].is_fair(@plan.swapped(at, released, taken)) { continue }
+
+        is_reached[taken] = true
+        chains[taken] = Swap { at, released }
+        if @plan.has_room(taken, if wanted.has(taken) { 2 } else { 1 }) { return taken }
+        queue.push_back(taken)
+      }
+    }
+  }
+
+  none
+}
+
+// Each swap frees the item that the next one takes.
+fn Batch.apply_chain(edit self, end: Id, chains: Map<Id, Swap>) {
+  for (taken, swap) in chain_from(end, chains) {
+    @plan.assign(swap.at, @plan.swapped(swap.at, swap.released, taken))
+  }
+}
+
+// The swaps that lead from `end` back to the target, each with the item that it takes.
+fn chain_from(end: Id, chains: Map<Id, Swap>) -> List<(Id, Swap)> {
+  var chain = List<(Id, Swap)>(), taken = end
+  for _ in 0..chains.size {
+    swap = chains.get(taken) else break
+    chain.push((taken, swap))
+    taken = swap.released
+  }
+
+  chain
+}
