@@ -35,6 +35,17 @@ internal fn Plan.has_room(self, item: Id, times: Size = 1) -> Bool {
   @uses[item] + times <= limit
 }
 
+// Whether the limits, taken together, allow this many more decoys.
+internal fn Plan.has_room_for(self, count: Size) -> Bool {
+  var missing = Int(count)
+  for item, limit in @limits {
+    missing -= (limit else return true) - @uses[item]
+    if missing <= 0 { return true }
+  }
+
+  false
+}
+
 // For each item, the questions whose panels have it as a decoy.
 internal fn Plan.holders(self) -> List<List<Size>> {
   var holders = List.filled(@uses.size, List<Size>())

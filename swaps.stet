@@ -10,6 +10,10 @@ data Swap { at: Size, released: Id }
 // and then it changes nothing. Filled panels stay filled either way.
 fn Batch.rearrange(edit self, at: Size, candidates: [Id]) -> List<Id>? {
   rules = @plan.rules[at]
+
+  // A swap only moves room about, so once a batch is full, no search is needed to know it.
+  if not @plan.has_room_for(rules.question.decoy_count) { return none }
+
   var open = candidates.filter(item => @plan.limits[item] != 0)
   var steps = Steps { limit: rules.question.max_steps }
   loop {

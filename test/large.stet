@@ -1,0 +1,50 @@
+// Builds batches the size of a whole course, and checks that nearly every panel is filled.
+
+import decoys { Band, Bank, Question, ReuseLimits, build_batch }
+import random
+import decoys/words
+
+fn invent_words(count: Size) -> List<Text> {
+  consonants = "bdfgklmnprst"
+  vowels = "aeiou"
+  var rng = random.new(1), invented = Set<Text>()
+  while invented.size < count {
+    var word = ""
+    for _ in 0..rng.between(2, 4) {
+      word.push(consonants[rng.below(consonants.size)])
+      word.push(vowels[rng.below(vowels.size)])
+    }
+
+    invented.add(word)
+  }
+
+  invented.keys()
+}
+
+// Returns how many panels were filled, when no word may be a decoy twice.
+fn fill(item_count: Size, question_count: Size, decoy_count: Size) -> Int {
+  bank = Bank(invent_words(item_count), words.by_spelling, traits: [words.length()])
+  band = Band { low: 35, high: 70 }
+  questions = bank.items[..question_count].map(answer => Question { answer, band, decoy_count })
+
+  start = Clock.monotonic()
+  var filled = 0, used = Set<Text>()
+  for outcome in build_batch(bank, questions, 1, ReuseLimits { each_item: 1 }) {
+    :filled(panel) = outcome else continue
+    filled += 1
+    if not panel.decoys.all(decoy => used.add(decoy.item)) { panic("a decoy was used twice") }
+  }
+
+  elapsed = Clock.monotonic() - start
+  Console.print("{item_count} items, {filled} of {question_count} panels filled in {elapsed}")
+  filled
+}
+
+fn main() -> u8 {
+  is_roomy_filled = fill(20_000, 1_000, 3) == 1_000
+  is_wide_filled = fill(5_000, 200, 9) >= 195
+
+  // Here every word is needed, and then there are none left for the other questions.
+  is_tight_filled = fill(1_500, 1_500, 3) >= 495
+  if is_roomy_filled and is_wide_filled and is_tight_filled { 0 } else { 1 }
+}
