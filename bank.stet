@@ -53,6 +53,12 @@ pub type Bank {
   // The key is an answer and then a decoy.
   confusions: Map<(Id, Id), Counts> = Map(),
 } where meanings.size == items.size
+  claim is_index_of(@ids, @items)
+
+spec fn is_index_of(ids: Map<Text, Id>, items: [Text]) -> Bool {
+  (every id, item in items { ids.get(item) == id })
+    and every item, id in ids { id < items.size and items[id] == item }
+}
 
 // Sets of equivalents that share an item are merged. One that names an unknown item is refused,
 // since a misspelled synonym would otherwise turn up as a decoy.
@@ -62,6 +68,24 @@ pub fn Bank.new(
   equivalents: [List<Text>] = [],
   traits: [Trait] = [],
 ) -> Bank fails Problem {
+  claim if succeeds {
+    result.items == old items and result.traits.size == traits.size
+  }
+
+  claim if succeeds {
+    every at, declared in traits {
+      every id, item in result.items { result.traits[at].values[id] == declared.value_of(item) }
+    }
+  }
+
+  claim if succeeds {
+    every set in equivalents {
+      every item in set {
+        result.has_same_meaning(result.position(set[0]), result.position(item))
+      }
+    }
+  }
+
   ids = index_items(items)
   meanings = group_meanings(ids, items.size, equivalents)
   columns = traits.map(declared => tabulate(declared, items))
@@ -73,10 +97,14 @@ fn tabulate(declared: Trait, items: [Text]) -> Column {
 }
 
 fn index_items(items: [Text]) -> Map<Text, Id> {
+  claim if succeeds { is_index_of(result, items) }
+
   var ids = Map<Text, Id>(), seen = Set<Text>()
   for id, item in items {
+    invariant is_index_of(ids, items[..id])
+
     // An accented letter can be encoded in two ways, which would look like the same choice twice.
-    if not seen.add(unicode.nfc(item)) { fail Problem.duplicate_item(item) }
+    if ids.has(item) or not seen.add(unicode.nfc(item)) { fail Problem.duplicate_item(item) }
     ids[item] = id
   }
 
@@ -84,12 +112,35 @@ fn index_items(items: [Text]) -> Map<Text, Id> {
 }
 
 fn group_meanings(ids: Map<Text, Id>, item_count: Size, equivalents: [List<Text>]) -> List<Size> {
+  proved require every _, id in ids { id < item_count }
+  claim if succeeds { result.size == item_count }
+  claim if succeeds {
+    every set in equivalents {
+      every item in set { ids.has(item) and result[ids[item]] == result[ids[set[0]]] }
+    }
+  }
+
   var groups = graph.UnionFind.new()
-  for set in equivalents {
-    for item in set { _ = groups.union(look_up(ids, set[0]), look_up(ids, item)) }
+  for done, set in equivalents {
+    invariant every earlier in equivalents[..done] { is_joined(groups, ids, earlier) }
+
+    for at, item in set {
+      invariant every earlier in equivalents[..done] { is_joined(groups, ids, earlier) }
+      invariant is_joined(groups, ids, set[..at])
+
+      _ = groups.union(look_up(ids, set[0]), look_up(ids, item))
+    }
   }
 
   groups.labels(item_count)
+}
+
+spec fn is_joined(groups: graph.UnionFind, ids: Map<Text, Id>, set: [Text]) -> Bool {
+  every item in set {
+    ids.has(item)
+      and ids.has(set[0])
+      and groups.smallest_in_set(ids[item]) == groups.smallest_in_set(ids[set[0]])
+  }
 }
 
 fn look_up(ids: Map<Text, Id>, item: Str) -> Id {
@@ -118,4 +169,12 @@ internal fn Bank.equivalents_of(self, item: Id) -> List<Id> {
 // The most of these items that could be in one panel.
 internal fn Bank.count_meanings(self, items: [Id]) -> Size {
   Set.of(items.map(item => @meanings[item])).size
+}
+
+// The terms that claims use for a bank. An unknown item's position is -1.
+
+internal spec fn Bank.position(self, item: Str) -> Int { @ids.get(item) else -1 }
+
+internal spec fn Bank.has_same_meaning(self, a: Int, b: Int) -> Bool {
+  @meanings.get(a) == @meanings.get(b)
 }

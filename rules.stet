@@ -2,6 +2,7 @@
 
 import ./bank { Bank, Column, Id, Percent }
 import ./obstacle { Imbalance }
+import ./promises
 
 // How much each decoy has to resemble the answer. Both ends are included, and higher is harder.
 pub data Band { low: Percent, high: Percent } where low <= high
@@ -40,6 +41,8 @@ internal fn Rules.is_candidate(self, item: Id) -> Bool {
 
 // This has the last word on every panel, whatever proposed it.
 internal fn Rules.is_fair(self, decoys: [Id]) -> Bool {
+  claim if result { promises.is_fair(@bank, @question, @answer, decoys) }
+
   decoys.size == @question.decoy_count
     and decoys.all(decoy => @is_candidate(decoy))
     and @are_distinct(decoys)
@@ -53,6 +56,8 @@ internal fn Rules.gives_away(self, column: Column, decoys: [Id]) -> Bool {
 }
 
 fn Rules.are_distinct(self, decoys: [Id]) -> Bool {
+  claim result == promises.all_differ(@bank, decoys)
+
   for at, decoy in decoys {
     if decoys[..at].any(earlier => @bank.are_equivalent(earlier, decoy)) { return false }
   }
@@ -65,6 +70,11 @@ internal data Tilt { imbalance: Imbalance, excess: Int }
 
 // Returns none if the answer doesn't stand out from these decoys. There has to be at least one.
 internal fn Rules.tilt(self, decoys: [Id]) -> Tilt? {
+  claim if result is none { promises.is_balanced(@bank, @question, @answer, decoys) }
+  claim if result is none and @question.balances_traits {
+    promises.spreads_traits(@bank, @answer, decoys)
+  }
+
   choices = [@answer] + decoys
   totals = choices.map(choice => @total_similarity(choice, choices))
   highest = totals[1..].max() else panic("there is a decoy")
@@ -85,10 +95,14 @@ internal fn Rules.tilt(self, decoys: [Id]) -> Tilt? {
 
 // This leaves out confusions, since it stands for what someone can see by comparing the choices.
 fn Rules.total_similarity(self, choice: Id, choices: [Id]) -> Int {
+  claim result == promises.pull(@bank, choice, choices)
+
   choices.sum(other => if other == choice { 0 } else { @bank.similarity(choice, other) })
 }
 
 // This counts a choice's matches with itself too, which adds the same to every total.
 fn Rules.total_shared(self, choice: Id, choices: [Id]) -> Int {
+  claim result == promises.overlap(@bank, choice, choices)
+
   choices.sum(other => @bank.traits.count(column => column.is_shared(choice, other)))
 }

@@ -66,6 +66,7 @@ fn Search.extend(edit self, open: [Id]) -> Bool fails Obstacle {
   var tried = Set<Id>(), put_off = List<(Int, Id)>()
   for item in @next_choices(open, missing) {
     match @tilt_with(item) {
+      // allow(may-not-terminate): each level adds a decoy, so the depth is the decoy count.
       none => if @extend_with(item, open, edit tried) { return true }
       some(tilt) if missing > 1 => put_off.push((tilt.excess, item))
       some(tilt) => @note_miss(tilt)

@@ -1,0 +1,71 @@
+// What makes a panel fair, in the terms that the claims use. None of this is compiled.
+
+import ./bank { Bank, Percent }
+import ./rules { Question }
+
+internal spec fn is_fair(bank: Bank, question: Question, answer: Int, decoys: [Int]) -> Bool {
+  decoys.size == question.decoy_count
+    and (every decoy in decoys { not bank.has_same_meaning(answer, decoy) })
+    and all_differ(bank, decoys)
+    and hides_traits(bank, answer, decoys)
+    and (every decoy in decoys { is_in_band(bank, question, answer, decoy) })
+    and is_balanced(bank, question, answer, decoys)
+    and (not question.balances_traits or spreads_traits(bank, answer, decoys))
+}
+
+internal spec fn all_differ(bank: Bank, decoys: [Int]) -> Bool {
+  every i in 0..decoys.size {
+    every j in 0..i { not bank.has_same_meaning(decoys[i], decoys[j]) }
+  }
+}
+
+spec fn hides_traits(bank: Bank, answer: Int, decoys: [Int]) -> Bool {
+  every column in bank.traits {
+    any decoy in decoys { column.values.get(decoy) == column.values.get(answer) }
+  }
+}
+
+spec fn is_in_band(bank: Bank, question: Question, answer: Int, decoy: Int) -> Bool {
+  known_resemblance(bank, answer, decoy) is some(resemblance)
+    and question.band.low <= resemblance <= question.band.high
+}
+
+// Some decoy is about as central as the answer, and some decoy is about as far out.
+internal spec fn is_balanced(bank: Bank, question: Question, answer: Int, decoys: [Int]) -> Bool {
+  choices = [answer] + decoys
+  slack = question.margin * decoys.size
+  (any decoy in decoys {
+    pull(bank, answer, choices) <= pull(bank, decoy, choices) + slack
+  })
+    and any decoy in decoys {
+      pull(bank, answer, choices) >= pull(bank, decoy, choices) - slack
+    }
+}
+
+// A choice's total similarity to the others.
+internal spec fn pull(bank: Bank, choice: Int, choices: [Int]) -> Int {
+  choices.sum(other => if other == choice {
+    0
+  } else {
+    known_similarity(bank, choice, other) else 0
+  })
+}
+
+// Some decoy has as many traits in common with the choices as the answer has.
+internal spec fn spreads_traits(bank: Bank, answer: Int, decoys: [Int]) -> Bool {
+  choices = [answer] + decoys
+  any decoy in decoys {
+    overlap(bank, decoy, choices) >= overlap(bank, answer, choices)
+  }
+}
+
+internal spec fn overlap(bank: Bank, choice: Int, choices: [Int]) -> Int {
+  choices.sum(
+    other => bank.traits.count(column => column.values.get(choice) == column.values.get(other))
+  )
+}
+
+// The caller's similarity may panic. To a proof, these are none if it does.
+fn known_similarity(bank: Bank, a: Int, b: Int) -> Percent? { bank.similarity(a, b) }
+
+fn known_resemblance(bank: Bank, a: Int, b: Int) -> Percent? { bank.resemblance(a, b) }
