@@ -7,6 +7,7 @@ import ./bank { Bank, Id }
 import ./obstacle { Obstacle, Unfilled }
 import ./panel { Panel }
 import ./plan { Plan, ReuseLimits }
+import ./promises
 import ./rules { Question, Rules }
 import ./search { Steps }
 
@@ -18,19 +19,52 @@ internal fn build(
   seed: Int,
   reuse: ReuseLimits,
 ) -> List<Outcome> {
-  var rules = List<Rules>()
-  for question in questions { rules.push(Rules(bank, question)) }
+  claim if succeeds { promises.answers_fairly(bank, questions, result) }
+  claim if succeeds { promises.keeps_limits(bank, reuse, result) }
 
-  var batch = Batch { plan: Plan(bank, rules, reuse), seed }
+  var batch = Batch { plan: Plan(bank, look_up(bank, questions), reuse), seed }
   var obstacles = Map<Size, Obstacle>()
+  spec start = batch.plan
   for at in 0..questions.size {
+    invariant batch.plan.has_terms_of(start)
+
     batch.fill(at) catch obstacle { obstacles[at] = obstacle }
   }
 
-  List.filled_by(questions.size, at => match obstacles.get(at) {
-    some(obstacle) => Outcome.unfilled(Unfilled { answer: questions[at].answer, obstacle })
-    none => Outcome.filled(batch.lay_out(at))
-  })
+  var outcomes = List<Outcome>()
+  for at, question in questions {
+    invariant promises.answers_fairly(bank, questions[..at], outcomes)
+    invariant every id, item in bank.items {
+      outcomes.count(outcome => promises.has_decoy(outcome, item))
+        == batch.plan.decoys[..at].count(decoys => decoys.has(id))
+    }
+
+    outcome = if batch.plan.decoys[at].is_empty() {
+      Outcome.unfilled(Unfilled { answer: question.answer, obstacle: obstacles[at] })
+    } else {
+      Outcome.filled(batch.lay_out(at))
+    }
+
+    prove if outcome is :filled(filled) { promises.is_fair_panel(bank, question, filled) }
+    prove every id, item in bank.items {
+      promises.has_decoy(outcome, item) == batch.plan.decoys[at].has(id)
+    }
+
+    outcomes.push(outcome)
+  }
+
+  outcomes
+}
+
+fn look_up(bank: Bank, questions: [Question]) -> List<Rules> {
+  claim if succeeds { result.size == questions.size }
+  claim if succeeds {
+    every at, rules in result { rules.is_for(bank, questions[at]) }
+  }
+
+  var found = List<Rules>()
+  for question in questions { found.push(Rules(bank, question)) }
+  found
 }
 
 type Batch {
@@ -60,6 +94,8 @@ fn Batch.lay_out(self, at: Size) -> Panel {
 }
 
 fn Batch.fill(edit self, at: Size) fails Obstacle {
+  claim @plan.has_terms_of(old @plan)
+
   rules = @plan.rules[at]
   candidates = @candidates(at)
   free = candidates.filter(item => @plan.has_room(item))

@@ -7,6 +7,7 @@ import ./batch
 import ./obstacle
 import ./panel
 import ./plan
+import ./promises
 import ./rules
 
 pub type DecoyCount = rules.DecoyCount
@@ -35,11 +36,16 @@ pub fn build_batch(
   seed: Int,
   reuse: ReuseLimits = ReuseLimits {},
 ) -> List<Outcome> fails Problem {
+  claim if succeeds { promises.answers_fairly(bank, questions, result) }
+  claim if succeeds { promises.keeps_limits(bank, reuse, result) }
+
   batch.build(bank, questions, seed, reuse)
 }
 
 // Builds one panel, as a batch of its own.
 pub fn build_panel(bank: Bank, question: Question, seed: Int) -> Panel fails Problem | Unfilled {
+  claim if succeeds { promises.is_fair_panel(bank, question, result) }
+
   match build_batch(bank, [question], seed)[0] {
     :filled(filled) => filled
     :unfilled(unfilled) => fail unfilled

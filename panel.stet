@@ -3,6 +3,7 @@
 import json { Json }
 import random
 import ./bank { Id, Percent }
+import ./promises
 import ./rules { Rules }
 
 pub data Panel is Json {
@@ -39,6 +40,9 @@ pub Reason is Shown {
 }
 
 internal fn lay_out(rules: Rules, decoys: [Id], edit rng: random.Rng) -> Panel {
+  claim result.answer == rules.bank.items[rules.answer] and promises.shows_each_once(result)
+  claim promises.positions(rules.bank, result) == decoys
+
   answer = rules.bank.items[rules.answer]
   described = decoys.map(decoy => describe(rules, decoy))
   var choices = described.map(decoy => decoy.item)

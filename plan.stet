@@ -1,6 +1,7 @@
 // The decoys that a batch's panels have so far, and how often each item has been used.
 
 import ./bank { Bank, Id }
+import ./promises
 import ./rules { Rules }
 
 // The most panels of one batch in which an item may be a decoy. Being an answer doesn't count.
@@ -17,8 +18,29 @@ internal type Plan {
   internal readonly limits: List<Size?>,
   uses: List<Size>,
 }
+  claim @decoys.size == @rules.size and @uses.size == @limits.size
+  claim every at, rules in @rules {
+    @decoys[at].is_empty()
+      or promises.is_fair(rules.bank, rules.question, rules.answer, @decoys[at])
+  }
+
+  claim every item: Int {
+    if 0 <= item < @uses.size { @uses[item] == @decoys.count(decoys => decoys.has(item)) }
+  }
+
+  claim every item, limit in @limits {
+    if limit is some(most) { @uses[item] <= most }
+  }
 
 internal fn Plan.new(bank: Bank, take rules: List<Rules>, reuse: ReuseLimits) -> Plan {
+  claim if succeeds {
+    identical(result.rules, old rules) and result.limits.size == bank.items.size
+  }
+
+  claim if succeeds {
+    every id, item in bank.items { result.limits[id] == promises.limit_of(reuse, item) }
+  }
+
   for item, _ in reuse.by_item { _ = bank.id_of(item) }
 
   Plan {
@@ -66,7 +88,28 @@ internal fn Plan.assign(edit self, at: Size, take decoys: List<Id>) {
   require @rules[at].is_fair(decoys)
   require decoys.all(decoy => @decoys[at].has(decoy) or @has_room(decoy))
 
-  for decoy in @decoys[at] { @uses[decoy] -= 1 }
-  for decoy in decoys { @uses[decoy] += 1 }
+  for done, decoy in @decoys[at] {
+    invariant @uses.size == old @uses.size
+    invariant every item, count in @uses {
+      count == (old @uses)[item] - Int(@decoys[at][..done].has(item))
+    }
+
+    @uses[decoy] -= 1
+  }
+
+  for done, decoy in decoys {
+    invariant @uses.size == old @uses.size
+    invariant every item, count in @uses {
+      count == (old @uses)[item] - Int(@decoys[at].has(item)) + Int(decoys[..done].has(item))
+    }
+
+    @uses[decoy] += 1
+  }
+
   @decoys[at] = decoys
+}
+
+// Whether two plans are for the same questions and limits.
+internal spec fn Plan.has_terms_of(self, other: Plan) -> Bool {
+  identical(@rules, other.rules) and @limits == other.limits
 }

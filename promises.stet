@@ -1,9 +1,54 @@
 // What makes a panel fair, in the terms that the claims use. None of this is compiled.
 
 import ./bank { Bank, Percent }
+import ./batch { Outcome }
+import ./panel { Panel }
+import ./plan { ReuseLimits }
 import ./rules { Question }
 
+// Each question has its outcome, and each panel is fair.
+internal spec fn answers_fairly(bank: Bank, questions: [Question], outcomes: [Outcome]) -> Bool {
+  outcomes.size == questions.size and every at, outcome in outcomes {
+    match outcome {
+      :filled(panel) => is_fair_panel(bank, questions[at], panel)
+      :unfilled(unfilled) => unfilled.answer == questions[at].answer
+    }
+  }
+}
+
+internal spec fn keeps_limits(bank: Bank, reuse: ReuseLimits, outcomes: [Outcome]) -> Bool {
+  every item in bank.items {
+    if limit_of(reuse, item) is some(most) {
+      outcomes.count(outcome => has_decoy(outcome, item)) <= most
+    }
+  }
+}
+
+internal spec fn limit_of(reuse: ReuseLimits, item: Str) -> Size? {
+  if reuse.by_item.has(item) { reuse.by_item.get(item) } else { reuse.each_item }
+}
+
+internal spec fn has_decoy(outcome: Outcome, item: Str) -> Bool {
+  outcome is :filled(panel) and any decoy in panel.decoys { decoy.item == item }
+}
+
+internal spec fn is_fair_panel(bank: Bank, question: Question, panel: Panel) -> Bool {
+  panel.answer == question.answer
+    and shows_each_once(panel)
+    and is_fair(bank, question, bank.position(panel.answer), positions(bank, panel))
+}
+
+internal spec fn shows_each_once(panel: Panel) -> Bool {
+  is_permutation(panel.choices, panel.decoys.map(decoy => decoy.item) + [panel.answer])
+}
+
+internal spec fn positions(bank: Bank, panel: Panel) -> [Int] {
+  panel.decoys.map(decoy => bank.position(decoy.item))
+}
+
 internal spec fn is_fair(bank: Bank, question: Question, answer: Int, decoys: [Int]) -> Bool {
+  opaque
+
   decoys.size == question.decoy_count
     and (every decoy in decoys { not bank.has_same_meaning(answer, decoy) })
     and all_differ(bank, decoys)
@@ -26,7 +71,8 @@ spec fn hides_traits(bank: Bank, answer: Int, decoys: [Int]) -> Bool {
 }
 
 spec fn is_in_band(bank: Bank, question: Question, answer: Int, decoy: Int) -> Bool {
-  known_resemblance(bank, answer, decoy) is some(resemblance)
+  are_items(bank, answer, decoy)
+    and known_resemblance(bank, answer, decoy) is some(resemblance)
     and question.band.low <= resemblance <= question.band.high
 }
 
@@ -44,7 +90,7 @@ internal spec fn is_balanced(bank: Bank, question: Question, answer: Int, decoys
 
 // A choice's total similarity to the others.
 internal spec fn pull(bank: Bank, choice: Int, choices: [Int]) -> Int {
-  choices.sum(other => if other == choice {
+  choices.sum(other => if other == choice or not are_items(bank, choice, other) {
     0
   } else {
     known_similarity(bank, choice, other) else 0
@@ -63,6 +109,10 @@ internal spec fn overlap(bank: Bank, choice: Int, choices: [Int]) -> Int {
   choices.sum(
     other => bank.traits.count(column => column.values.get(choice) == column.values.get(other))
   )
+}
+
+spec fn are_items(bank: Bank, a: Int, b: Int) -> Bool {
+  0 <= a < bank.items.size and 0 <= b < bank.items.size
 }
 
 // The caller's similarity may panic. To a proof, these are none if it does.

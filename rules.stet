@@ -30,6 +30,10 @@ internal fn Rules.new(bank: Bank, question: Question) -> Rules {
   Rules { bank, question, answer: bank.id_of(question.answer) }
 }
 
+internal spec fn Rules.is_for(self, bank: Bank, question: Question) -> Bool {
+  identical(@bank, bank) and @question == question and bank.items.get(@answer) == question.answer
+}
+
 internal fn Rules.is_in_band(self, item: Id) -> Bool {
   @question.band.low <= @bank.resemblance(@answer, item) <= @question.band.high
 }

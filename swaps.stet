@@ -9,6 +9,8 @@ data Swap { at: Size, released: Id }
 // Returns decoys for question `at` that all have room, or none if it finds no way to free enough,
 // and then it changes nothing. Filled panels stay filled either way.
 fn Batch.rearrange(edit self, at: Size, candidates: [Id]) -> List<Id>? {
+  claim @plan.has_terms_of(old @plan)
+
   rules = @plan.rules[at]
 
   // A swap only moves room about, so once a batch is full, no search is needed to know it.
@@ -30,6 +32,8 @@ fn Batch.rearrange(edit self, at: Size, candidates: [Id]) -> List<Id>? {
 // Returns none once every wanted item has room. Otherwise it returns items that can't be freed
 // alongside the others, and one of those is wanted.
 fn Batch.make_room(edit self, wanted: [Id], edit steps: Steps) -> Set<Id>? {
+  claim @plan.has_terms_of(old @plan)
+
   for item in wanted {
     if @plan.has_room(item) { continue }
 
