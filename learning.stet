@@ -22,6 +22,9 @@ internal fn Bank.counts(self, answer: Id, decoy: Id) -> Counts {
 // How tempting a decoy is. It starts at the similarity, and closes the gap to 100 by the share of
 // its showings in which it was picked.
 internal fn Bank.resemblance(self, answer: Id, decoy: Id) -> Percent {
+  claim result >= @similarity(answer, decoy)
+  claim if @counts(answer, decoy).picked == 0 { result == @similarity(answer, decoy) }
+
   similarity = @similarity(answer, decoy)
   similarity + @counts(answer, decoy).share_of(100 - similarity)
 }
@@ -54,6 +57,10 @@ pub fn Bank.history(self) -> List<Tally> {
 
 // Adds these tallies to the bank's own. If one is refused, none is added.
 pub fn Bank.learn(edit self, tallies: [Tally]) fails Problem {
+  // No report can change which items are equivalent, or what their traits are.
+  claim identical(self, Bank { ..old self, confusions: @confusions })
+  claim if fails { identical(self, old self) }
+
   var updated = Map<(Id, Id), Counts>()
   for tally in tallies {
     answer = @id_of(tally.answer)
