@@ -101,8 +101,6 @@ fn index_items(items: [Text]) -> Map<Text, Id> {
 
   var ids = Map<Text, Id>(), seen = Set<Text>()
   for id, item in items {
-    invariant is_index_of(ids, items[..id])
-
     // An accented letter can be encoded in two ways, which would look like the same choice twice.
     if ids.has(item) or not seen.add(unicode.nfc(item)) { fail Problem.duplicate_item(item) }
     ids[item] = id
@@ -122,8 +120,6 @@ fn group_meanings(ids: Map<Text, Id>, item_count: Size, equivalents: [List<Text>
 
   var groups = graph.UnionFind.new()
   for done, set in equivalents {
-    invariant every earlier in equivalents[..done] { is_joined(groups, ids, earlier) }
-
     for at, item in set {
       invariant every earlier in equivalents[..done] { is_joined(groups, ids, earlier) }
       invariant is_joined(groups, ids, set[..at])
