@@ -18,3 +18,15 @@
 5. No item is a decoy in more of a batch's panels than its limit allows.
 6. Every question gets a full panel, or the obstacle that really stopped it.
 7. A panel shows the answer and each decoy once, and what it says about a decoy is true.
+
+## Other rules that a user would notice
+- Items are compared exactly, so "Essen" and "essen" are two items. Two that differ only in how an
+  accent is encoded are refused as duplicates.
+- A confusion has a direction: mistaking B for A says nothing about panels whose answer is B.
+- Confusions affect the band and the order in which decoys are tried. The odd one out and the center
+  go by the similarity alone.
+- Apart from confusions, every item in the band is as good as any other, and the seed picks.
+- When several obstacles apply, the one reported is the first in README.md's table.
+- A question that isn't filled uses up nothing, and changes no other panel's decoys.
+- A question takes up to three searches, each with its own `max_steps`: among the items with room,
+  among all of them, and for swaps.
