@@ -75,7 +75,7 @@ first, but their panels swap decoys to make room for later ones.
 A mistake in the input, such as an unknown item, fails the whole call with a `Problem`.
 
 Each question compares its answer with every item. By spelling, 1,000 questions over 20,000 words
-take about 3 seconds.
+take about 2 seconds.
 
 ## Learning
 `bank.report_confusion(answer, mistaken)` records one mistake. `bank.report_pick(panel, choice)` also

@@ -2,7 +2,6 @@
 
 pub module
 
-import spelling
 import unicode
 import ./bank
 
@@ -12,11 +11,40 @@ pub type Trait = bank.Trait
 // The share of the longer item's characters that needn't be edited to get the other. Swapping two
 // neighbors is one edit.
 pub fn by_spelling(a: Str, b: Str) -> Percent {
-  longest = max(a.char_count(), b.char_count())
-  if longest == 0 { return 100 }
+  if a.is_ascii() and b.is_ascii() {
+    share_unedited(a.bytes, b.bytes)
+  } else {
+    share_unedited(a.char_list(), b.char_list())
+  }
+}
 
-  edits = spelling.distance(a, b, longest) else panic("replacing every character is enough")
-  100 * (longest - edits) / longest
+fn share_unedited<Letter: Equal>(a: [Letter], b: [Letter]) -> Percent {
+  longest = max(a.size, b.size)
+  if longest == 0 { 100 } else { 100 * (longest - count_edits(a, b)) / longest }
+}
+
+// The "optimal string alignment" distance. Row i has the edits from the first i letters of a to
+// each prefix of b, and only the last three rows are kept.
+fn count_edits<Letter: Equal>(a: [Letter], b: [Letter]) -> Int {
+  width = b.size + 1
+  var rows = List.filled_by(3 * width, j => Int(j))
+  for i in 1..=a.size {
+    row = i % 3 * width
+    above = (i + 2) % 3 * width
+    two_above = (i + 1) % 3 * width
+    rows[row] = i
+    for j in 1..width {
+      replacing = rows[above + j - 1] + Int(a[i - 1] != b[j - 1])
+      var edits = min(replacing, min(rows[above + j], rows[row + j - 1]) + 1)
+      if i > 1 and j > 1 and a[i - 1] == b[j - 2] and a[i - 2] == b[j - 1] {
+        edits = min(edits, rows[two_above + j - 2] + 1)
+      }
+
+      rows[row + j] = edits
+    }
+  }
+
+  rows[a.size % 3 * width + b.size]
 }
 
 // The number of characters, as a person counts them. Phrases seldom match exactly, so for those

@@ -8,6 +8,33 @@ test "spelling is as alike in one direction as in the other" (a: Text, b: Text) 
   expect (by_spelling(a, b) == 100) == (a == b)
 }
 
+fn slow_edits(a: Str, b: Str) -> Int {
+  if a.is_empty() or b.is_empty() { return a.size + b.size }
+
+  var ways: List<Int> = [
+    slow_edits(a[1..], b) + 1,
+    slow_edits(a, b[1..]) + 1,
+    slow_edits(a[1..], b[1..]) + Int(a[0] != b[0]),
+  ]
+
+  if a.size > 1 and b.size > 1 and a[0] == b[1] and a[1] == b[0] {
+    ways.push(slow_edits(a[2..], b[2..]) + 1)
+  }
+
+  ways.min() else panic("there are three")
+}
+
+test "edits are counted as trying every way would, for all short words of three letters" {
+  var all: List<Text> = [""]
+  for _ in 0..4 {
+    all = [""] + all.flat_map(word => ["a", "b", "c"].map(letter => word + letter))
+  }
+
+  for a in all {
+    for b in all { expect count_edits(a.bytes, b.bytes) == slow_edits(a, b) }
+  }
+}
+
 fn is_shared(declared: Trait, a: Str, b: Str) -> Bool {
   declared.value_of(a) == declared.value_of(b)
 }
