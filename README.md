@@ -100,13 +100,14 @@ would panic. It's proved that nothing gets around that check, and that in what's
 - Each question has one outcome, and a panel's choices are its answer and its decoys, once each.
 
 It's also proved that `learn` changes only the tallies, and nothing at all if it fails. The proofs
-are checked with the similarity and the trait in `words` that the demo uses, and cover calls that
-return. promises.stet states the rules.
+are checked with the similarity and the traits in `words`, and cover calls that return.
+promises.stet states the rules.
 
 ## What's only tested
 The proofs would allow a package that filled no panels. These are tested against a brute-force model
 on thousands of small cases:
 - A lone panel is filled whenever a fair one exists, unless the search runs out of steps.
+- Items that no set links aren't treated as equivalent.
 - Each obstacle is true, and so is each decoy's reason.
 - Where only bands and reuse limits matter, a question is given up only if there's no way to fill it
   along with the earlier ones that were filled.
