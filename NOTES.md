@@ -29,4 +29,5 @@
 - When several obstacles apply, the one reported is the first in README.md's table.
 - A question that isn't filled uses up nothing, and changes no other panel's decoys.
 - A question takes up to three searches, each with its own `max_steps`: among the items with room,
-  among all of them, and for swaps.
+  among all of them, and for swaps. If one runs out and the panel isn't filled, the limits are never
+  blamed: the obstacle is `:out_of_steps`, unless the search among all items rules out every panel.

@@ -70,7 +70,7 @@ first, but their panels swap decoys to make room for later ones.
 | `:conflicting_traits` | No one set of decoys matches all the traits. |
 | `:unbalanced(how)` | The answer always stands out: `:obvious_center`, `:odd_one_out` or `:converging_traits`. |
 | `:reuse_limit(items)` | It needs one of these, and they're at their limits. Rebuilding other panels from scratch might still free one, which isn't tried. |
-| `:out_of_steps(steps, nearest_miss)` | The search gave up, so a panel may exist. |
+| `:out_of_steps(steps, nearest_miss)` | A search for decoys or for swaps gave up, so a panel may exist. |
 
 A mistake in the input, such as an unknown item, fails the whole call with a `Problem`.
 
@@ -109,8 +109,8 @@ on thousands of small cases:
 - A lone panel is filled whenever a fair one exists, unless the search runs out of steps.
 - Items that no set links aren't treated as equivalent.
 - Each obstacle is true, and so is each decoy's reason.
-- Where only bands and reuse limits matter, a question is given up only if there's no way to fill it
-  along with the earlier ones that were filled.
+- Where only bands and reuse limits matter, a question gets `:reuse_limit` only if there's no way to
+  fill it along with the earlier ones that were filled, however few steps it has.
 
 The tallies and the formula for resemblance, the shuffling, the measures in `words` and the time that
 large batches take are tested by examples.

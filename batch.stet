@@ -105,8 +105,12 @@ fn Batch.fill(edit self, at: Size) fails Obstacle {
 
     // If this fails too, then the limits aren't what's in the way.
     _ = search.find_with_all_steps(rules, free + used_up)
-    @rearrange(at, free + used_up) else {
+
+    var steps = Steps { limit: rules.question.max_steps }
+    @rearrange(at, free + used_up, edit steps) else {
+      // A search that was cut short hasn't shown that the limits are to blame.
       if obstacle is :out_of_steps(_, _) { fail obstacle }
+      if steps.has_run_out { fail Obstacle.out_of_steps(steps.limit, none) }
       fail Obstacle.reuse_limit(used_up.map(item => rules.bank.items[item]))
     }
   }

@@ -20,12 +20,16 @@ internal fn list_candidates(rules: Rules, edit rng: random.Rng) -> List<Id> {
 }
 
 // How many sets of decoys a search may try, and how many it has.
-internal data Steps { limit: Size, taken: Size = 0 }
+internal data Steps {
+  limit: Size,
+  taken: Size = 0,
+  // Whether a step was refused. If so, finding nothing doesn't show that there's nothing to find.
+  has_run_out: Bool = false,
+}
 
 internal fn Steps.take_one(edit self) -> Bool {
-  if @taken >= @limit { return false }
-  @taken += 1
-  true
+  if @taken < @limit { @taken += 1 } else { @has_run_out = true }
+  not @has_run_out
 }
 
 internal fn find_with_all_steps(rules: Rules, candidates: [Id]) -> List<Id> fails Obstacle {
@@ -39,7 +43,11 @@ internal fn find_decoys(rules: Rules, candidates: [Id], edit steps: Steps) -> Li
   if shortage(rules, candidates) is some(obstacle) { fail obstacle }
 
   var search = Search { rules, steps }
-  is_found = search.extend(candidates)
+  is_found = search.extend(candidates) catch obstacle {
+    steps = search.steps
+    fail obstacle
+  }
+
   steps = search.steps
   if is_found { return search.chosen }
   if search.nearest_miss is some(tilt) { fail Obstacle.unbalanced(tilt.imbalance) }

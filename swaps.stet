@@ -6,9 +6,9 @@ part of batch
 // The panel of question `at` gives up `released`.
 data Swap { at: Size, released: Id }
 
-// Returns decoys for question `at` that all have room, or none if it finds no way to free enough,
-// and then it changes nothing. Filled panels stay filled either way.
-fn Batch.rearrange(edit self, at: Size, candidates: [Id]) -> List<Id>? {
+// Returns decoys for question `at` that all have room, or none if its steps find no way to free
+// enough, and then it changes nothing. Filled panels stay filled either way.
+fn Batch.rearrange(edit self, at: Size, candidates: [Id], edit steps: Steps) -> List<Id>? {
   claim @plan.has_terms_of(old @plan)
 
   rules = @plan.rules[at]
@@ -17,7 +17,6 @@ fn Batch.rearrange(edit self, at: Size, candidates: [Id]) -> List<Id>? {
   if not @plan.has_room_for(rules.question.decoy_count) { return none }
 
   var open = candidates.filter(item => @plan.limits[item] != 0)
-  var steps = Steps { limit: rules.question.max_steps }
   loop {
     decreases open.size
 

@@ -1,4 +1,6 @@
-import decoys { Obstacle, Panel, Question, ReuseLimits, Unfilled, build_batch, build_panel }
+import decoys {
+  Imbalance, Obstacle, Panel, Question, ReuseLimits, Unfilled, build_batch, build_panel,
+}
 import random
 import ./model { World, number, random_question, random_world }
 
@@ -92,8 +94,20 @@ fn can_fill(world: World, questions: [Question], room: [Int]) -> Bool {
   })
 }
 
-// In a plain world only the bands and the limits matter, and there no question is given up in vain.
-fn check_batch(seed: Int, is_plain: Bool) {
+// Only a question with few steps may give up, and the miss that it names has to be a real one.
+fn check_giving_up(world: World, question: Question, steps: Size, nearest_miss: Imbalance?) {
+  expect steps == question.max_steps and steps < few_steps
+  imbalance = nearest_miss else return
+  expect world.distinct_panels(question).any(choices => {
+    not world.has_giveaway(choices) and world.is_tilted(question, choices, imbalance)
+  })
+}
+
+const few_steps = 12
+
+// In a plain world only the bands and the limits matter, and there the limits are never blamed for
+// a question that could have been filled. In a hurried one, each question has only a few steps.
+fn check_batch(seed: Int, is_plain: Bool, is_hurried: Bool) {
   var rng = random.new(seed)
   var world = random_world(edit rng, 7)
   var questions = List.filled_by(rng.below(6), _ => random_question(edit rng, world, 3))
@@ -104,6 +118,10 @@ fn check_batch(seed: Int, is_plain: Bool) {
 
   limits = List.filled_by(world.size, _ => Size([0, 1, 1, 1, 2][rng.below(5)]))
   by_item = Map.of_pairs(List.filled_by(world.size, item => ("{item}", limits[item])))
+  if is_hurried {
+    for edit question in questions { question.max_steps = rng.below(few_steps) }
+  }
+
   outcomes = build_batch(world.bank(), questions, seed, ReuseLimits { by_item })
   expect outcomes.size == questions.size
 
@@ -131,6 +149,8 @@ fn check_batch(seed: Int, is_plain: Bool) {
       if is_plain {
         expect not can_fill(world, filled + [question], limits.map(n => Int(n)))
       }
+    } else if unfilled.obstacle is :out_of_steps(steps, nearest_miss) {
+      check_giving_up(world, question, steps, nearest_miss)
     } else {
       check_obstacle(world, question, unfilled.obstacle)
     }
@@ -138,9 +158,13 @@ fn check_batch(seed: Int, is_plain: Bool) {
 }
 
 test "a batch is fair, keeps its limits and reports true obstacles" (seed: Int, is_plain: Bool) {
-  check_batch(seed, is_plain)
+  check_batch(seed, is_plain, is_hurried: each(false, true))
 }
 
 test "the same holds in 4,000 fixed batches" {
-  for seed in 0..4_000 { check_batch(seed, seed % 2 == 0) }
+  for seed in 0..4_000 { check_batch(seed, seed % 2 == 0, is_hurried: false) }
+}
+
+test "the same holds in 4,000 fixed batches whose searches have few steps" {
+  for seed in 0..4_000 { check_batch(seed, seed % 2 == 0, is_hurried: true) }
 }

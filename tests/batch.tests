@@ -1,4 +1,4 @@
-import decoys { Outcome, ReuseLimits, Unfilled, build_batch }
+import decoys { Outcome, Question, ReuseLimits, Unfilled, build_batch }
 import ./helpers { all_alike, ask, bank_of, by_number, decoys_in, letters }
 
 fn summarize(outcomes: [Outcome]) -> List<Text> {
@@ -66,4 +66,22 @@ test "a panel won't give up the decoy that keeps it fair" {
   outcomes = build_batch(bank, [ask("a0", 1), ask("a0", 1)], each(0..5), reuse)
   expect summarize(outcomes)[0] == "a10"
   expect outcomes[1] == :unfilled(Unfilled { answer: "a0", obstacle: :reuse_limit(["a10"]) })
+}
+
+test "a search for swaps that runs out of steps doesn't blame the limits" {
+  bank = bank_of("0 5 10 15 20 25 30 35", by_number)
+  max_steps = each(1..=4)
+  questions =
+    ["5", "15", "25", "35"].map(answer => Question { ..ask(answer, 1, 95, 95), max_steps })
+  var gave_up = 0
+  for seed in 0..20 {
+    outcomes = build_batch(bank, questions, seed, ReuseLimits { each_item: 1 })
+    :unfilled(unfilled) = outcomes[3] else continue
+    expect unfilled.obstacle == :out_of_steps(max_steps, none)
+    expect outcomes[..3] == build_batch(bank, questions[..3], seed, ReuseLimits { each_item: 1 })
+    gave_up += 1
+  }
+
+  // One step picks 30, and each of up to three earlier panels takes one to swap.
+  expect (gave_up == 0) == (max_steps == 4)
 }
