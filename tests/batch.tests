@@ -85,3 +85,39 @@ test "a search for swaps that runs out of steps doesn't blame the limits" {
   // One step picks 30, and each of up to three earlier panels takes one to swap.
   expect (gave_up == 0) == (max_steps == 4)
 }
+
+test "the steps that a search for swaps spends on a dead end aren't there for its next try" {
+  // 15 can have 10 or 20. 5 holds 10 and has no other choice, but 25 can move on to 30.
+  bank = bank_of("5 10 15 20 25 30", by_number)
+  questions = ["5", "25", "15"].map(answer => Question { ..ask(answer, 1, 95, 95), max_steps: 1 })
+  match build_batch(bank, questions, each(0..20), ReuseLimits { each_item: 1 })[2] {
+    :filled(panel) => expect decoys_in(panel) == "20"
+    :unfilled(unfilled) => expect unfilled.obstacle == :out_of_steps(1, none)
+  }
+}
+
+test "a search among the items with room that runs out of steps keeps its nearest miss" {
+  // Only 11 keeps the answer company, and it takes six steps to find a panel with it.
+  bank = bank_of("10 11 50 51 52 53", by_number)
+  question = Question { ..ask("10", 3), margin: 5, max_steps: 6 }
+  reuse = ReuseLimits { by_item: Map.of_pairs([("11", 0)]) }
+  expect build_batch(bank, [question], each(0..10), reuse)[0]
+    == :unfilled(Unfilled { answer: "10", obstacle: :out_of_steps(6, some(:odd_one_out)) })
+}
+
+test "the limits aren't blamed after the first search runs out, even if the one for swaps doesn't" {
+  // "abc" needs a b and a c, which are all equivalent but for the banned "wwc". Among the items
+  // with room, a is the rarest letter, and ruling them out from there takes eight steps. With "app"
+  // and "aqq", which the first panel holds, b is the rarest, and from there it takes three.
+  b_and_c = "xbx ybx zbx xxc yyc zzc"
+  bank = bank_of("abc apq axx app aqq wwc {b_and_c}", all_alike, [b_and_c], letters(3))
+  reuse = ReuseLimits { each_item: 1, by_item: Map.of_pairs([("wwc", 0)]) }
+  max_steps = each(7, 8)
+  questions = [ask("apq", 2), Question { ..ask("abc", 3), max_steps }]
+  :unfilled(unfilled) = build_batch(bank, questions, each(0..5), reuse)[1] else panic("it's filled")
+  expect if max_steps == 7 {
+    unfilled.obstacle == :out_of_steps(7, none)
+  } else {
+    unfilled.obstacle is :reuse_limit(items) and items.sorted() == ["app", "aqq", "wwc"]
+  }
+}
