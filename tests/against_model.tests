@@ -15,9 +15,14 @@ fn check_panel(world: World, question: Question, panel: Panel) {
     expect decoy.reason.similarity == world.similarities[answer][item]
     expect decoy.reason.resemblance == world.resemblance(answer, item)
     expect decoy.reason.times_picked == world.confusions.count(pair => pair == (answer, item))
+    expect decoy.reason.times_passed == world.passes.count(pair => pair == (answer, item))
+
+    var shared = List<Text>()
     for at, values in world.traits {
-      expect decoy.reason.shared_traits.has("{at}") == (values[item] == values[answer])
+      if values[item] == values[answer] { shared.push("{at}") }
     }
+
+    expect decoy.reason.shared_traits == shared
   }
 }
 
@@ -83,6 +88,21 @@ test "the same holds in 3,000 fixed worlds, which end in every way" {
   var endings = Set<Text>()
   for seed in 0..3_000 { endings.add(check_world(seed)) }
   expect endings.size == 8
+}
+
+test "where only the band matters, no item that's left out fools people more than a decoy does" {
+  for seed in 0..1_000 {
+    var rng = random.new(seed)
+    world = World { ..random_world(edit rng, 9), equivalents: [], traits: [] }
+    question = Question { ..random_question(edit rng, world, 4), margin: 100 }
+    in_band = world.in_band(question)
+    if in_band.size < question.decoy_count { continue }
+
+    answer = number(question.answer)
+    decoys = build_panel(world.bank(), question, seed).decoys
+    expect decoys.map(decoy => world.pick_rate(answer, number(decoy.item))).sorted()
+      == in_band.map(item => world.pick_rate(answer, item)).sorted().last_items(decoys.size)
+  }
 }
 
 // Whether all these questions can have a panel at once, if each item has this much room.

@@ -40,6 +40,13 @@ test "a pick counts for one decoy and against the rest, and right picks wear a c
   ]
 }
 
+test "a reason counts the showings in which its decoy was passed over" {
+  var bank = bank_of("a b", all_alike)
+  bank.learn([Tally { answer: "a", decoy: "b", picked: 2, passed: 5 }])
+  expect "{build_panel(bank, ask("a", 1), 0).decoys[0].reason}"
+    == "50% like the answer; picked in 2 of 7 showings, so it counts as 60%"
+}
+
 test "a saved history carries over to a bank with other items" {
   var bank = bank_of("a b c", all_alike), next = bank_of("d c b a", all_alike)
   bank.report_confusion("a", "c")

@@ -1,6 +1,6 @@
 // A slow, plain statement of the rules, which calls none of the package's code to judge a panel.
 
-import decoys { Band, Bank, Imbalance, Percent, Question, Trait }
+import decoys { Band, Bank, Imbalance, Percent, Question, Tally, Trait }
 import random
 
 // Each item is named by its number.
@@ -11,6 +11,8 @@ pub data World {
   traits: List<List<Int>>,
   // Each is an answer, and what was mistaken for it.
   confusions: List<(Int, Int)>,
+  // Each is an answer, and a decoy that was shown with it and not picked.
+  passes: List<(Int, Int)>,
 }
 
 // Generated lists would seldom make a square table, so a world is grown from a seed. Half of them
@@ -28,8 +30,20 @@ pub fn random_world(edit rng: random.Rng, max_size: Size) -> World {
   equivalents =
     List.filled_by(rng.below(3), _ => List.filled_by(rng.between(2, 3), _ => rng.below(size)))
   traits = List.filled_by(rng.below(4), _ => List.filled_by(size, _ => rng.below(2)))
-  pairs = List.filled_by(rng.below(20), _ => (Int(rng.below(size)), Int(rng.below(size))))
-  World { size, similarities, equivalents, traits, confusions: pairs.filter(((a, b)) => a != b) }
+  confusions = random_pairs(edit rng, size, 20)
+  World {
+    size,
+    similarities,
+    equivalents,
+    traits,
+    confusions,
+    passes: random_pairs(edit rng, size, 40),
+  }
+}
+
+fn random_pairs(edit rng: random.Rng, size: Size, most: Size) -> List<(Int, Int)> {
+  pairs = List.filled_by(rng.below(most), _ => (Int(rng.below(size)), Int(rng.below(size))))
+  pairs.filter(((a, b)) => a != b)
 }
 
 pub fn random_question(edit rng: random.Rng, world: World, max_decoys: Size) -> Question {
@@ -57,13 +71,28 @@ pub fn World.bank(self) -> Bank {
   )
 
   for (answer, mistaken) in @confusions { bank.report_confusion("{answer}", "{mistaken}") }
+  bank.learn(@passes.map(((answer, decoy)) => Tally {
+    answer: "{answer}",
+    decoy: "{decoy}",
+    passed: 1,
+  }))
+
   bank
 }
 
-// The mean of three showings at the similarity, and one at 100 for each confusion.
 pub fn World.resemblance(self, answer: Int, decoy: Int) -> Int {
-  times = @confusions.count(pair => pair == (answer, decoy))
-  (3 * @similarities[answer][decoy] + 100 * times) / (3 + times)
+  @mean_showing(answer, decoy, @similarities[answer][decoy])
+}
+
+// How often a decoy fools people, in percent.
+pub fn World.pick_rate(self, answer: Int, decoy: Int) -> Int { @mean_showing(answer, decoy, 0) }
+
+// A confusion scores 100. Each pass scores `base`, and so do three showings that are thrown in.
+fn World.mean_showing(self, answer: Int, decoy: Int, base: Int) -> Int {
+  var scores = List.filled(3, base)
+  scores.grow_by(@confusions.count(pair => pair == (answer, decoy)), 100)
+  scores.grow_by(@passes.count(pair => pair == (answer, decoy)), base)
+  scores.sum() / scores.size
 }
 
 pub fn World.are_equivalent(self, a: Int, b: Int) -> Bool {
