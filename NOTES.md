@@ -27,6 +27,9 @@
   go by the similarity alone.
 - Apart from confusions, every item in the band is as good as any other, and the seed picks.
 - When several obstacles apply, the one reported is the first in README.md's table.
+- `:unbalanced` names the imbalance of the panel that missed by least. A miss is counted in points
+  of the answer's total similarity beyond the margin, or if that's in order, in shared traits, with
+  one trait as one point.
 - A question that isn't filled uses up nothing, and changes no other panel's decoys.
 - A question takes up to three searches, each with its own `max_steps`: among the items with room,
   among all of them, and for swaps. If one runs out and the panel isn't filled, the limits are never

@@ -26,9 +26,15 @@ fn check_panel(world: World, question: Question, panel: Panel) {
   }
 }
 
+// Whether anything that could be a decoy has the answer's value of this trait.
+fn can_match(world: World, question: Question, values: [Int]) -> Bool {
+  answer = number(question.answer)
+  world.in_band(question)
+    .any(item => values[item] == values[answer] and not world.are_equivalent(item, answer))
+}
+
 // The obstacle has to be true, and the rules before it mustn't be what stopped the panel.
 fn check_obstacle(world: World, question: Question, obstacle: Obstacle) {
-  answer = number(question.answer)
   in_band = world.in_band(question)
   distinct = world.distinct_panels(question)
   masked = distinct.filter(choices => not world.has_giveaway(choices))
@@ -42,15 +48,14 @@ fn check_obstacle(world: World, question: Question, obstacle: Obstacle) {
         or not world.distinct_panels(Question { ..question, decoy_count: most }).is_empty()
     }
     :giveaway(name) => {
-      values = world.traits[number(name)]
       expect not distinct.is_empty()
-      expect in_band.all(
-        item => values[item] != values[answer] or world.are_equivalent(item, answer)
-      )
+      expect not can_match(world, question, world.traits[number(name)])
     }
-    :conflicting_traits => expect masked.is_empty() and not distinct.is_empty()
-    :unbalanced(imbalance) =>
-      expect masked.any(choices => world.is_tilted(question, choices, imbalance))
+    :conflicting_traits => {
+      expect masked.is_empty() and not distinct.is_empty()
+      expect world.traits.all(values => can_match(world, question, values))
+    }
+    :unbalanced(imbalance) => expect world.nearest_misses(question, masked).has(imbalance)
     :reuse_limit(_) => panic("one panel has no limits")
     :out_of_steps(_, _) => panic("a world this small is searched in full")
   }

@@ -1,4 +1,4 @@
-import decoys { Band, Percent, Question, Unfilled, build_panel }
+import decoys { Band, Imbalance, Percent, Question, Unfilled, build_batch, build_panel }
 import decoys/words
 import ./helpers { all_alike, ask, bank_of, by_number, decoys_in, letters }
 
@@ -43,6 +43,14 @@ test "a lead or a lag of exactly the margin is allowed" {
     obstacle: :unbalanced(:odd_one_out),
     ..,
   }
+}
+
+test "the imbalance that's reported is that of the panel that came nearest" {
+  // With 60 and 61, the answer's total is 9 too low. With 40 it's 10 too high, and with 45 only 5.
+  (items, nearest) =
+    each(("40 50 60 61", Imbalance.odd_one_out), ("45 50 60 61", Imbalance.obvious_center))
+  expect build_batch(bank_of(items, by_number), [within(0, "50", 2)], each(0..10))[0]
+    == :unfilled(Unfilled { answer: "50", obstacle: :unbalanced(nearest) })
 }
 
 test "a third decoy can balance two that aren't" {

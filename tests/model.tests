@@ -128,21 +128,41 @@ pub fn World.has_giveaway(self, choices: [Int]) -> Bool {
 }
 
 pub fn World.is_tilted(self, question: Question, choices: [Int], imbalance: Imbalance) -> Bool {
-  means = choices.map(a => {
-    F64(choices.filter(b => b != a).sum(b => @similarities[a][b])) / F64(choices.size - 1)
-  })
+  // The extra is for rounding, and is less than any real gap.
+  @gap(question, choices, imbalance) > 0.001
+}
 
+// How far the answer stands out from every decoy in this way, beyond what the question allows.
+fn World.gap(self, question: Question, choices: [Int], imbalance: Imbalance) -> F64 {
+  decoy_count = F64(choices.size - 1)
+  means =
+    choices.map(a => F64(choices.filter(b => b != a).sum(b => @similarities[a][b])) / decoy_count)
   shared = choices.map(a => {
     @traits.sum(values => choices.count(b => b != a and values[a] == values[b]))
   })
 
-  // The extra is for rounding, and is less than any real gap.
-  margin = F64(question.margin) + 0.001
-  match imbalance {
-    :obvious_center => means[1..].all(mean => means[0] > mean + margin)
-    :odd_one_out => means[1..].all(mean => means[0] < mean - margin)
-    :converging_traits => question.balances_traits and shared[1..].all(count => shared[0] > count)
+  margin = F64(question.margin)
+  gaps = match imbalance {
+    :obvious_center => means[1..].map(mean => (means[0] - mean - margin) * decoy_count)
+    :odd_one_out => means[1..].map(mean => (mean - means[0] - margin) * decoy_count)
+    :converging_traits if question.balances_traits =>
+      shared[1..].map(count => F64(shared[0] - count))
+    :converging_traits => return 0.0
   }
+
+  gaps.min_by(gap => gap) else panic("there is a decoy")
+}
+
+// How the answer stands out of the panels that come nearest to being fair. They may tie.
+pub fn World.nearest_misses(self, question: Question, panels: [List<Int>]) -> List<Imbalance> {
+  misses = panels.filter_map(choices => {
+    imbalance = try Imbalance.all.first_where(imbalance => @is_tilted(question, choices, imbalance))
+    (imbalance, @gap(question, choices, imbalance).round())
+  })
+
+  misses
+    .filter(((_, gap)) => misses.all(((_, other)) => gap <= other))
+    .map(((imbalance, _)) => imbalance)
 }
 
 // Every panel of the right size whose decoys are in the band, with no equivalents.
