@@ -1,5 +1,5 @@
 import decoys {
-  Imbalance, Obstacle, Panel, Question, ReuseLimits, Unfilled, build_batch, build_panel,
+  Imbalance, Obstacle, Outcome, Panel, Question, ReuseLimits, Unfilled, build_batch, build_panel,
 }
 import random
 import ./model { World, number, random_question, random_world }
@@ -93,6 +93,20 @@ test "the same holds in 3,000 fixed worlds, which end in every way" {
   var endings = Set<Text>()
   for seed in 0..3_000 { endings.add(check_world(seed)) }
   expect endings.size == 8
+}
+
+test "a search never tries a set of decoys twice" {
+  for seed in 0..1_000 {
+    var rng = random.new(seed)
+    world = random_world(edit rng, 9)
+    question = random_question(edit rng, world, 4)
+    set_count = List.filled_by(question.decoy_count, n => n + 1).sum(decoy_count => {
+      world.distinct_panels(Question { ..question, decoy_count }).size
+    })
+
+    expect build_batch(world.bank(), [Question { ..question, max_steps: set_count }], seed)
+      == build_batch(world.bank(), [question], seed)
+  }
 }
 
 test "where only the band matters, no item that's left out fools people more than a decoy does" {
@@ -192,4 +206,35 @@ test "the same holds in 4,000 fixed batches" {
 
 test "the same holds in 4,000 fixed batches whose searches have few steps" {
   for seed in 0..4_000 { check_batch(seed, seed % 2 == 0, is_hurried: true) }
+}
+
+// A batch that's too large for the model, and so tight that chains of swaps are common. Some items
+// have no limit. The package panics if a swap would leave a panel unfair.
+fn check_crowded_batch(seed: Int) {
+  var rng = random.new(seed)
+  world = random_world(edit rng, 16)
+  bank = world.bank()
+  questions = List.filled_by(12, _ => random_question(edit rng, world, 3))
+  limited = bank.items.filter(_ => rng.chance(0.9))
+  reuse = ReuseLimits { by_item: Map.of(limited, item => (item, Size(rng.between(1, 2)))) }
+
+  // The questions are added one at a time, to see what each does to those before it.
+  var before = List<Outcome>()
+  for at in 0..questions.size {
+    outcomes = build_batch(bank, questions[..at + 1], seed, reuse)
+    for earlier, outcome in before {
+      is_free_to_swap = outcome is :filled(_) and outcomes[at] is :filled(_)
+      expect if is_free_to_swap {
+        outcomes[earlier] is :filled(_)
+      } else {
+        outcomes[earlier] == outcome
+      }
+    }
+
+    before = outcomes
+  }
+}
+
+test "a later question never costs an earlier one its panel, and changes nothing unless it's filled" {
+  for seed in 0..300 { check_crowded_batch(seed) }
 }

@@ -121,3 +121,24 @@ test "the limits aren't blamed after the first search runs out, even if the one 
     unfilled.obstacle is :reuse_limit(items) and items.sorted() == ["app", "aqq", "wwc"]
   }
 }
+
+test "a panel can swap its decoy for an item that has no limit" {
+  bank = bank_of("0 5 10 15", by_number)
+  questions = ["5", "15"].map(answer => ask(answer, 1, 95, 95))
+  reuse = ReuseLimits { by_item: Map.of_pairs([("10", 1)]) }
+  expect summarize(build_batch(bank, questions, each(0..10), reuse)) == ["0", "10"]
+}
+
+test "no steps are spent on swaps once the batch is full" {
+  questions = List.filled(2, Question { ..ask("a", 2), max_steps: 2 })
+  reuse = ReuseLimits { each_item: 1, by_item: Map.of_pairs([("a", 0)]) }
+  outcomes = build_batch(bank_of("a b c d", all_alike), questions, each(0..5), reuse)
+  expect outcomes[1] is :unfilled(Unfilled { obstacle: :reuse_limit(_), .. })
+}
+
+test "no steps are spent on trying to free an item that's banned" {
+  question = Question { ..ask("a", 1), max_steps: 1 }
+  reuse = ReuseLimits { each_item: 0, by_item: Map.of_pairs([("a", 1)]) }
+  outcomes = build_batch(bank_of("a b c d", all_alike), [question], each(0..5), reuse)
+  expect outcomes[0] is :unfilled(Unfilled { obstacle: :reuse_limit(_), .. })
+}
