@@ -25,3 +25,13 @@ test "an item can't be listed twice, however its accents are encoded" {
   expect Bank(["caf\u{e9}", "cafe\u{301}"], words.by_spelling) fails :duplicate_item(_)
   expect Bank(["Essen", "essen"], words.by_spelling).id_of("essen") == 1
 }
+
+fn said(problem: Problem) -> Text { "{problem}" }
+
+test said {
+  :duplicate_item("a")       => `"a" is listed twice`
+  :unknown_item("a")         => `"a" isn't one of the bank's items`
+  :not_a_choice("a")         => `"a" isn't one of the panel's choices`
+  :confused_with_itself("a") => `"a" can't be confused with itself`
+  :count_too_large("a")      => `a count for "a" would be more than 2^56`
+}

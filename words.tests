@@ -42,5 +42,6 @@ fn is_shared(declared: Trait, a: Str, b: Str) -> Bool {
 expect is_shared(length(), "cafe\u{301}", "form") and not is_shared(length(), "for", "form")
 expect is_shared(length(5), "apple", "pineapple") and not is_shared(length(5), "pear", "apple")
 expect is_shared(word_count(), "give up", " put  off ") and not is_shared(word_count(), "a b", "ab")
+expect is_shared(word_count(), "give up", "put\u{a0}off")
 expect is_shared(capitalization(), "Éire", "Peru") and is_shared(capitalization(), "", "iPod")
 expect not is_shared(capitalization(), "Turkey", "turkey")

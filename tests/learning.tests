@@ -60,6 +60,8 @@ test "a report that's refused changes nothing" {
   good = Tally { answer: "a", decoy: "b", picked: 1 << 56 }
   expect bank.learn([good, Tally { answer: "a", decoy: "z" }]) fails :unknown_item("z")
   expect bank.learn([good, good]) fails :count_too_large("a")
+  often_passed = Tally { answer: "a", decoy: "b", passed: 1 << 56 }
+  expect bank.learn([often_passed, often_passed]) fails :count_too_large("a")
   expect bank.report_confusion("a", "a") fails :confused_with_itself("a")
   expect bank.report_pick(build_panel(bank, ask("a", 2), 0), "z") fails :not_a_choice("z")
   expect bank.history().is_empty()

@@ -1,4 +1,4 @@
-import decoys { Unfilled, build_panel }
+import decoys { Band, Question, Unfilled, build_panel }
 import ./helpers { all_alike, ask, bank_of, by_number, decoys_in }
 
 test "decoys come from the band, and both of its ends count" {
@@ -35,6 +35,21 @@ test "no position favors the answer, even if the seed never changes" {
   }
 
   expect times.all(count => 70 <= count <= 130)
+}
+
+test "which decoys were chosen says nothing about where the answer is" {
+  bank = bank_of("a b c d e", all_alike)
+  var seen = Set<List<Text>>()
+  for seed in 0..2_000 { seen.add(build_panel(bank, ask("a", 3), seed).choices) }
+
+  // Each of the four sets of decoys comes in all 24 orders.
+  expect seen.size == 4 * 24
+}
+
+test "a question's defaults are those in README.md" {
+  question = Question { answer: "a", band: Band { low: 0, high: 100 } }
+  expect question.decoy_count == 3 and question.margin == 5
+  expect question.balances_traits and question.max_steps == 50_000
 }
 
 test "a band with too few items is reported" {
