@@ -73,10 +73,20 @@ pub fn Bank.new(
   }
 
   claim if succeeds {
-    every at, declared in traits {
-      every id, item in result.items { result.traits[at].values[id] == declared.value_of(item) }
+    every a, answer in result.items {
+      every b, other in result.items { result.similarity(a, b) == (old similarity)(answer, other) }
     }
   }
+
+  claim if succeeds {
+    every at, declared in traits {
+      result.traits[at].name == declared.name and every id, item in result.items {
+        result.traits[at].values[id] == declared.value_of(item)
+      }
+    }
+  }
+
+  claim if succeeds { result.confusions.is_empty() }
 
   claim if succeeds {
     every set in equivalents {
