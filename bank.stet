@@ -96,6 +96,14 @@ pub fn Bank.new(
     }
   }
 
+  // Nothing else is equivalent: wherever the items can be divided without splitting a set, the
+  // two sides differ in meaning.
+  claim if succeeds {
+    every side: Set<Text> {
+      if splits_no_set(side, equivalents) { divides_meanings(side, result.ids, result.meanings) }
+    }
+  }
+
   ids = index_items(items)
   meanings = group_meanings(ids, items.size, equivalents)
   columns = traits.map(declared => tabulate(declared, items))
@@ -121,10 +129,20 @@ fn index_items(items: [Text]) -> Map<Text, Id> {
 
 fn group_meanings(ids: Map<Text, Id>, item_count: Size, equivalents: [List<Text>]) -> List<Size> {
   proved require every _, id in ids { id < item_count }
+  proved require every a, a_id in ids {
+    every b, b_id in ids { a == b or a_id != b_id }
+  }
+
   claim if succeeds { result.size == item_count }
   claim if succeeds {
     every set in equivalents {
       every item in set { ids.has(item) and result[ids[item]] == result[ids[set[0]]] }
+    }
+  }
+
+  claim if succeeds {
+    every side: Set<Text> {
+      if splits_no_set(side, equivalents) { divides_meanings(side, ids, result) }
     }
   }
 
@@ -133,6 +151,9 @@ fn group_meanings(ids: Map<Text, Id>, item_count: Size, equivalents: [List<Text>
     for at, item in set {
       invariant every earlier in equivalents[..done] { is_joined(groups, ids, earlier) }
       invariant is_joined(groups, ids, set[..at])
+      invariant every side: Set<Text> {
+        if splits_no_set(side, equivalents) { divides_groups(side, ids, groups) }
+      }
 
       _ = groups.union(look_up(ids, set[0]), look_up(ids, item))
     }
@@ -146,6 +167,28 @@ spec fn is_joined(groups: graph.UnionFind, ids: Map<Text, Id>, set: [Text]) -> B
     ids.has(item)
       and ids.has(set[0])
       and groups.smallest_in_set(ids[item]) == groups.smallest_in_set(ids[set[0]])
+  }
+}
+
+spec fn splits_no_set(side: Set<Text>, equivalents: [List<Text>]) -> Bool {
+  every set in equivalents {
+    every item in set { side.has(item) == side.has(set[0]) }
+  }
+}
+
+spec fn divides_meanings(side: Set<Text>, ids: Map<Text, Id>, meanings: [Size]) -> Bool {
+  every a, a_id in ids {
+    every b, b_id in ids {
+      side.has(a) == side.has(b) or meanings.get(a_id) != meanings.get(b_id)
+    }
+  }
+}
+
+spec fn divides_groups(side: Set<Text>, ids: Map<Text, Id>, groups: graph.UnionFind) -> Bool {
+  every a, a_id in ids {
+    every b, b_id in ids {
+      side.has(a) == side.has(b) or groups.smallest_in_set(a_id) != groups.smallest_in_set(b_id)
+    }
   }
 }
 
