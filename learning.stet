@@ -22,6 +22,10 @@ internal fn Bank.counts(self, answer: Id, decoy: Id) -> Counts {
 // How tempting a decoy is. It starts at the similarity, and closes the gap to 100 by the share of
 // its showings in which it was picked.
 internal fn Bank.resemblance(self, answer: Id, decoy: Id) -> Percent {
+  spec tally = @counts(answer, decoy)
+  spec start = @similarity(answer, decoy)
+
+  claim result == start + (100 - start) * tally.picked / (3 + tally.picked + tally.passed)
   claim result >= @similarity(answer, decoy)
   claim if @counts(answer, decoy).picked == 0 { result == @similarity(answer, decoy) }
 
@@ -31,12 +35,40 @@ internal fn Bank.resemblance(self, answer: Id, decoy: Id) -> Percent {
 
 // Records that someone gave `mistaken` when `answer` was right, in a panel or anywhere else.
 pub fn Bank.report_confusion(edit self, answer: Str, mistaken: Str) fails Problem {
+  claim @has_only_learned(old self) and if fails { identical(self, old self) }
+  claim if succeeds {
+    every a, item in @items {
+      every b, other in @items {
+        @has_gained(old self, a, b, picked: Int(item == answer and other == mistaken), passed: 0)
+      }
+    }
+  }
+
   @learn([Tally { answer, decoy: mistaken, picked: 1 }])
 }
 
 // Records what someone picked from a panel. Report right picks too, since they're what shows that a
 // decoy has stopped fooling people.
 pub fn Bank.report_pick(edit self, panel: Panel, choice: Str) fails Problem {
+  claim @has_only_learned(old self) and if fails { identical(self, old self) }
+  claim if succeeds {
+    every a, answer in @items {
+      every b, item in @items {
+        shown = if answer == panel.answer {
+          panel.decoys.count(decoy => decoy.item == item)
+        } else {
+          0
+        }
+
+        if item == choice {
+          @has_gained(old self, a, b, picked: shown, passed: 0)
+        } else {
+          @has_gained(old self, a, b, picked: 0, passed: shown)
+        }
+      }
+    }
+  }
+
   if not panel.choices.has(choice) { fail Problem.not_a_choice(choice) }
 
   @learn(panel.decoys.map(decoy => {
@@ -47,6 +79,13 @@ pub fn Bank.report_pick(edit self, panel: Panel, choice: Str) fails Problem {
 
 // All that the bank has learned. Save it, and give it to a new bank's `learn`.
 pub fn Bank.history(self) -> List<Tally> {
+  claim every a, answer in @items {
+    every b, decoy in @items {
+      total_picked(result, answer, decoy) == @counts(a, b).picked
+        and total_passed(result, answer, decoy) == @counts(a, b).passed
+    }
+  }
+
   @confusions.map(((answer, decoy), counts) => Tally {
     answer: @items[answer],
     decoy: @items[decoy],
@@ -58,11 +97,46 @@ pub fn Bank.history(self) -> List<Tally> {
 // Adds these tallies to the bank's own. If one is refused, none is added.
 pub fn Bank.learn(edit self, tallies: [Tally]) fails Problem {
   // No report can change which items are equivalent, or what their traits are.
-  claim identical(self, Bank { ..old self, confusions: @confusions })
+  claim @has_only_learned(old self)
   claim if fails { identical(self, old self) }
+  claim if succeeds {
+    every a, answer in @items {
+      every b, decoy in @items {
+        @has_gained(
+          old self,
+          a,
+          b,
+          total_picked(tallies, answer, decoy),
+          total_passed(tallies, answer, decoy),
+        )
+      }
+    }
+  }
+
+  // A tally is refused only for its names, or if a count would overflow.
+  claim if succeeds {
+    every tally in tallies { @has_pair(tally.answer, tally.decoy) }
+  }
+
+  claim if fails {
+    (any tally in tallies { not @has_pair(tally.answer, tally.decoy) }) or any a, answer in @items {
+      any b, decoy in @items {
+        @counts(a, b).picked + total_picked(tallies, answer, decoy) > 1 << 56
+          or @counts(a, b).passed + total_passed(tallies, answer, decoy) > 1 << 56
+      }
+    }
+  }
 
   var updated = Map<(Id, Id), Counts>()
-  for tally in tallies {
+  for done, tally in tallies {
+    invariant every a, answer in @items {
+      every b, decoy in @items {
+        so_far = updated.get((a, b)) else @counts(a, b)
+        so_far.picked == @counts(a, b).picked + total_picked(tallies[..done], answer, decoy)
+          and so_far.passed == @counts(a, b).passed + total_passed(tallies[..done], answer, decoy)
+      }
+    }
+
     answer = @id_of(tally.answer)
     decoy = @id_of(tally.decoy)
     if answer == decoy { fail Problem.confused_with_itself(tally.answer) }
@@ -73,5 +147,51 @@ pub fn Bank.learn(edit self, tallies: [Tally]) fails Problem {
     updated[(answer, decoy)] = Counts { picked, passed }
   }
 
-  for pair, counts in updated { @confusions[pair] = counts }
+  for pair, counts in updated {
+    invariant @has_only_learned(old self)
+    invariant every key: (Id, Id) {
+      is_done = updated.has(key) and not _rest.has(key)
+      @confusions.get(key) == if is_done { updated.get(key) } else { (old @confusions).get(key) }
+    }
+
+    @confusions[pair] = counts
+  }
+}
+
+// The terms that claims use for learning.
+
+spec fn Bank.has_pair(self, answer: Str, decoy: Str) -> Bool {
+  @items.has(answer) and @items.has(decoy) and answer != decoy
+}
+
+spec fn Bank.has_only_learned(self, before: Bank) -> Bool {
+  identical(self, Bank { ..before, confusions: @confusions })
+}
+
+spec fn Bank.has_gained(
+  self,
+  before: Bank,
+  answer: Id,
+  decoy: Id,
+  picked: Int,
+  passed: Int,
+) -> Bool {
+  @counts(answer, decoy).picked == before.counts(answer, decoy).picked + picked
+    and @counts(answer, decoy).passed == before.counts(answer, decoy).passed + passed
+}
+
+spec fn total_picked(tallies: [Tally], answer: Str, decoy: Str) -> Int {
+  tallies.sum(tally => if tally.answer == answer and tally.decoy == decoy {
+    tally.picked
+  } else {
+    0
+  })
+}
+
+spec fn total_passed(tallies: [Tally], answer: Str, decoy: Str) -> Int {
+  tallies.sum(tally => if tally.answer == answer and tally.decoy == decoy {
+    tally.passed
+  } else {
+    0
+  })
 }
