@@ -42,6 +42,7 @@ pub Reason is Shown {
 internal fn lay_out(rules: Rules, decoys: [Id], edit rng: random.Rng) -> Panel {
   claim result.answer == rules.bank.items[rules.answer] and promises.shows_each_once(result)
   claim promises.positions(rules.bank, result) == decoys
+  claim promises.gives_true_reasons(rules.bank, result)
 
   answer = rules.bank.items[rules.answer]
   described = decoys.map(decoy => describe(rules, decoy))
@@ -52,6 +53,9 @@ internal fn lay_out(rules: Rules, decoys: [Id], edit rng: random.Rng) -> Panel {
 }
 
 fn describe(rules: Rules, decoy: Id) -> Decoy {
+  claim result.item == rules.bank.items[decoy]
+  claim promises.is_true_reason(rules.bank, rules.answer, decoy, result.reason)
+
   counts = rules.bank.counts(rules.answer, decoy)
   reason = Reason {
     similarity: rules.bank.similarity(rules.answer, decoy),

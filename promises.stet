@@ -2,7 +2,7 @@
 
 import ./bank { Bank, Percent }
 import ./batch { Outcome }
-import ./panel { Panel }
+import ./panel { Panel, Reason }
 import ./plan { ReuseLimits }
 import ./rules { Question }
 
@@ -35,11 +35,28 @@ internal spec fn has_decoy(outcome: Outcome, item: Str) -> Bool {
 internal spec fn is_fair_panel(bank: Bank, question: Question, panel: Panel) -> Bool {
   panel.answer == question.answer
     and shows_each_once(panel)
+    and gives_true_reasons(bank, panel)
     and is_fair(bank, question, bank.position(panel.answer), positions(bank, panel))
 }
 
 internal spec fn shows_each_once(panel: Panel) -> Bool {
   is_permutation(panel.choices, panel.decoys.map(decoy => decoy.item) + [panel.answer])
+}
+
+internal spec fn gives_true_reasons(bank: Bank, panel: Panel) -> Bool {
+  every decoy in panel.decoys {
+    is_true_reason(bank, bank.position(panel.answer), bank.position(decoy.item), decoy.reason)
+  }
+}
+
+internal spec fn is_true_reason(bank: Bank, answer: Int, decoy: Int, reason: Reason) -> Bool {
+  shared = bank.traits.filter(column => column.values.get(decoy) == column.values.get(answer))
+  are_items(bank, answer, decoy)
+    and known_similarity(bank, answer, decoy) == reason.similarity
+    and known_resemblance(bank, answer, decoy) == reason.resemblance
+    and reason.times_picked == bank.counts(answer, decoy).picked
+    and reason.times_passed == bank.counts(answer, decoy).passed
+    and reason.shared_traits == shared.map(column => column.name)
 }
 
 internal spec fn positions(bank: Bank, panel: Panel) -> [Int] {
