@@ -95,6 +95,10 @@ fn Batch.lay_out(self, at: Size) -> Panel {
 
 fn Batch.fill(edit self, at: Size) fails Obstacle {
   claim @plan.has_terms_of(old @plan)
+  claim if fails { identical(@plan, old @plan) }
+  claim if succeeds {
+    not @plan.decoys[at].is_empty() and @plan.keeps_panels_of(old @plan)
+  }
 
   rules = @plan.rules[at]
   candidates = @candidates(at)

@@ -113,3 +113,9 @@ internal fn Plan.assign(edit self, at: Size, take decoys: List<Id>) {
 internal spec fn Plan.has_terms_of(self, other: Plan) -> Bool {
   identical(@rules, other.rules) and @limits == other.limits
 }
+
+// Whether every question that had a panel still has one, though its decoys may have changed.
+internal spec fn Plan.keeps_panels_of(self, before: Plan) -> Bool {
+  @decoys.size == before.decoys.size
+    and every at, decoys in before.decoys { decoys.is_empty() or not @decoys[at].is_empty() }
+}

@@ -9,7 +9,8 @@ data Swap { at: Size, released: Id }
 // Returns decoys for question `at` that all have room, or none if its steps find no way to free
 // enough, and then it changes nothing. Filled panels stay filled either way.
 fn Batch.rearrange(edit self, at: Size, candidates: [Id], edit steps: Steps) -> List<Id>? {
-  claim @plan.has_terms_of(old @plan)
+  claim @plan.has_terms_of(old @plan) and @plan.keeps_panels_of(old @plan)
+  claim if result is none { identical(@plan, old @plan) }
 
   rules = @plan.rules[at]
 
@@ -31,7 +32,7 @@ fn Batch.rearrange(edit self, at: Size, candidates: [Id], edit steps: Steps) -> 
 // Returns none once every wanted item has room. Otherwise it returns items that can't be freed
 // alongside the others, and one of those is wanted.
 fn Batch.make_room(edit self, wanted: [Id], edit steps: Steps) -> Set<Id>? {
-  claim @plan.has_terms_of(old @plan)
+  claim @plan.has_terms_of(old @plan) and @plan.keeps_panels_of(old @plan)
 
   for item in wanted {
     if @plan.has_room(item) { continue }
@@ -87,6 +88,8 @@ fn Batch.find_chain(
 
 // Each swap frees the item that the next one takes.
 fn Batch.apply_chain(edit self, end: Id, chains: Map<Id, Swap>) {
+  claim @plan.has_terms_of(old @plan) and @plan.keeps_panels_of(old @plan)
+
   for (taken, swap) in chain_from(end, chains) {
     @plan.assign(swap.at, @plan.swapped(swap.at, swap.released, taken))
   }
