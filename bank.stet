@@ -74,7 +74,7 @@ pub fn Bank.new(
 
   claim if succeeds {
     every a, answer in result.items {
-      every b, other in result.items { result.similarity(a, b) == (old similarity)(answer, other) }
+      every b, other in result.items { result.similarity(a, b) == similarity(answer, other) }
     }
   }
 
@@ -204,16 +204,6 @@ internal fn Bank.similarity(self, a: Id, b: Id) -> Percent { @similarity_of(@ite
 
 // Every item is equivalent to itself.
 internal fn Bank.are_equivalent(self, a: Id, b: Id) -> Bool { @meanings[a] == @meanings[b] }
-
-// The other items that are equivalent to this one.
-internal fn Bank.equivalents_of(self, item: Id) -> List<Id> {
-  var found = List<Id>()
-  for other in 0..@items.size {
-    if other != item and @are_equivalent(item, other) { found.push(other) }
-  }
-
-  found
-}
 
 // The most of these items that could be in one panel.
 internal fn Bank.count_meanings(self, items: [Id]) -> Size {

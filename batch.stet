@@ -27,6 +27,9 @@ internal fn build(
   spec start = batch.plan
   for at in 0..questions.size {
     invariant batch.plan.has_terms_of(start)
+    invariant every asked, obstacle in obstacles {
+      asked < at and start.rules[asked].has_true_facts(obstacle)
+    }
 
     batch.fill(at) catch obstacle { obstacles[at] = obstacle }
   }
@@ -96,6 +99,7 @@ fn Batch.lay_out(self, at: Size) -> Panel {
 fn Batch.fill(edit self, at: Size) fails Obstacle {
   claim @plan.has_terms_of(old @plan)
   claim if fails { identical(@plan, old @plan) }
+  claim if fails Obstacle(obstacle) { @plan.rules[at].has_true_facts(obstacle) }
   claim if succeeds {
     not @plan.decoys[at].is_empty() and @plan.keeps_panels_of(old @plan)
   }
@@ -104,6 +108,11 @@ fn Batch.fill(edit self, at: Size) fails Obstacle {
   candidates = @candidates(at)
   free = candidates.filter(item => @plan.has_room(item))
   used_up = candidates.filter(item => not @plan.has_room(item))
+  prove free.size + used_up.size == candidates.size
+  prove every item in candidates { free.has(item) or used_up.has(item) }
+  prove rules.has_candidates(free + used_up)
+  prove if used_up.is_empty() { rules.has_candidates(free) }
+
   decoys = search.find_with_all_steps(rules, free) catch obstacle {
     if used_up.is_empty() { fail obstacle }
 
@@ -114,7 +123,7 @@ fn Batch.fill(edit self, at: Size) fails Obstacle {
     @rearrange(at, free + used_up, edit steps) else {
       // A search that was cut short hasn't shown that the limits are to blame.
       if obstacle is :out_of_steps(_, _) { fail obstacle }
-      if steps.has_run_out { fail Obstacle.out_of_steps(steps.limit, none) }
+      if steps.has_run_out { fail Obstacle.out_of_steps(rules.question.max_steps, none) }
       fail Obstacle.reuse_limit(used_up.map(item => rules.bank.items[item]))
     }
   }

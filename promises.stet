@@ -2,6 +2,7 @@
 
 import ./bank { Bank, Percent }
 import ./batch { Outcome }
+import ./obstacle { Obstacle }
 import ./panel { Panel, Reason }
 import ./plan { ReuseLimits }
 import ./rules { Question }
@@ -11,9 +12,45 @@ internal spec fn answers_fairly(bank: Bank, questions: [Question], outcomes: [Ou
   outcomes.size == questions.size and every at, outcome in outcomes {
     match outcome {
       :filled(panel) => is_fair_panel(bank, questions[at], panel)
-      :unfilled(unfilled) => unfilled.answer == questions[at].answer
+      :unfilled(unfilled) => {
+        unfilled.answer == questions[at].answer
+          and has_true_facts(bank, questions[at], bank.position(unfilled.answer), unfilled.obstacle)
+      }
     }
   }
+}
+
+// Whether what an obstacle says about the band and the traits is true. That a search has ruled out
+// every panel is left to the tests.
+internal spec fn has_true_facts(
+  bank: Bank,
+  question: Question,
+  answer: Int,
+  obstacle: Obstacle,
+) -> Bool {
+  match obstacle {
+    :too_few_in_band(found, needed) =>
+      found == band_size(bank, question, answer) and found < needed == question.decoy_count
+    :too_many_equivalents(distinct, needed) =>
+      distinct < needed == question.decoy_count and needed <= band_size(bank, question, answer)
+    :giveaway(name) => any column in bank.traits {
+      column.name == name and every item in 0..bank.items.size {
+        not could_be_decoy(bank, question, answer, item)
+          or column.values.get(item) != column.values.get(answer)
+      }
+    }
+    :out_of_steps(steps, _) => steps == question.max_steps
+    :conflicting_traits | :unbalanced(_) | :reuse_limit(_) => true
+  }
+}
+
+internal spec fn band_size(bank: Bank, question: Question, answer: Int) -> Int {
+  range_list(0, bank.items.size)
+    .count(item => item != answer and is_in_band(bank, question, answer, item))
+}
+
+internal spec fn could_be_decoy(bank: Bank, question: Question, answer: Int, item: Int) -> Bool {
+  not bank.has_same_meaning(answer, item) and is_in_band(bank, question, answer, item)
 }
 
 internal spec fn keeps_limits(bank: Bank, reuse: ReuseLimits, outcomes: [Outcome]) -> Bool {
@@ -87,7 +124,7 @@ spec fn hides_traits(bank: Bank, answer: Int, decoys: [Int]) -> Bool {
   }
 }
 
-spec fn is_in_band(bank: Bank, question: Question, answer: Int, decoy: Int) -> Bool {
+internal spec fn is_in_band(bank: Bank, question: Question, answer: Int, decoy: Int) -> Bool {
   are_items(bank, answer, decoy)
     and known_resemblance(bank, answer, decoy) is some(resemblance)
     and question.band.low <= resemblance <= question.band.high

@@ -1,7 +1,7 @@
 // What a caller asks for, and whether some decoys are a fair reply.
 
 import ./bank { Bank, Column, Id, Percent }
-import ./obstacle { Imbalance }
+import ./obstacle { Imbalance, Obstacle }
 import ./promises
 
 // How much each decoy has to resemble the answer. Both ends are included, and higher is harder.
@@ -41,6 +41,26 @@ internal fn Rules.is_in_band(self, item: Id) -> Bool {
 // Whether an item could be a decoy, given the right company.
 internal fn Rules.is_candidate(self, item: Id) -> Bool {
   not @bank.are_equivalent(@answer, item) and @is_in_band(item)
+}
+
+// How many items are kept from being decoys only by meaning the same as the answer.
+internal fn Rules.count_equivalents_in_band(self) -> Size {
+  spec all = range_list(0, @bank.items.size)
+
+  claim result + all.count(item => promises.could_be_decoy(@bank, @question, @answer, item))
+    == promises.band_size(@bank, @question, @answer)
+
+  var count: Size = 0
+  for item in 0..@bank.items.size {
+    invariant count + range_list(0, item)
+        .count(other => promises.could_be_decoy(@bank, @question, @answer, other))
+      == range_list(0, item)
+        .count(other => other != @answer and promises.is_in_band(@bank, @question, @answer, other))
+
+    if item != @answer and @bank.are_equivalent(@answer, item) and @is_in_band(item) { count += 1 }
+  }
+
+  count
 }
 
 // This has the last word on every panel, whatever proposed it.
@@ -109,4 +129,17 @@ fn Rules.total_shared(self, choice: Id, choices: [Id]) -> Int {
   claim result == promises.overlap(@bank, choice, choices)
 
   choices.sum(other => @bank.traits.count(column => column.is_shared(choice, other)))
+}
+
+// Whether these are all the items that could be decoys.
+internal spec fn Rules.has_candidates(self, candidates: [Id]) -> Bool {
+  all = range_list(0, @bank.items.size)
+  candidates.size == all.count(item => promises.could_be_decoy(@bank, @question, @answer, item))
+    and every item in 0..@bank.items.size {
+      if promises.could_be_decoy(@bank, @question, @answer, item) { candidates.has(item) }
+    }
+}
+
+internal spec fn Rules.has_true_facts(self, obstacle: Obstacle) -> Bool {
+  promises.has_true_facts(@bank, @question, @answer, obstacle)
 }

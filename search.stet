@@ -3,14 +3,20 @@
 import random
 import ./bank { Id }
 import ./obstacle { Obstacle }
+import ./promises
 import ./rules { Rules, Tilt }
 
 // Returns every item that could be a decoy, in the order to try them. Those that fool people most
 // often come first. The rest of the band is equally good, so its order is random, and a learner
 // can't memorize an answer's company.
 internal fn list_candidates(rules: Rules, edit rng: random.Rng) -> List<Id> {
+  claim rules.has_candidates(result)
+
   var candidates = List<Id>()
   for item in 0..rules.bank.items.size {
+    invariant candidates == range_list(0, item)
+      .filter(other => promises.could_be_decoy(rules.bank, rules.question, rules.answer, other))
+
     if rules.is_candidate(item) { candidates.push(item) }
   }
 
@@ -33,6 +39,12 @@ internal fn Steps.take_one(edit self) -> Bool {
 }
 
 internal fn find_with_all_steps(rules: Rules, candidates: [Id]) -> List<Id> fails Obstacle {
+  claim if fails Obstacle(obstacle) and rules.has_candidates(candidates) {
+    rules.has_true_facts(obstacle)
+  }
+
+  claim if fails :out_of_steps(limit, _) { limit == rules.question.max_steps }
+
   var steps = Steps { limit: rules.question.max_steps }
   find_decoys(rules, candidates, edit steps)
 }
@@ -65,6 +77,11 @@ type Search {
 // Completes the chosen decoys with items from `open`. If it returns false, it has ruled out every
 // way to do that, and left `chosen` as it was.
 fn Search.extend(edit self, open: [Id]) -> Bool fails Obstacle {
+  claim @steps.limit == old @steps.limit
+  claim if fails Obstacle(obstacle) {
+    obstacle is :out_of_steps(limit, _) and limit == @steps.limit
+  }
+
   missing = @rules.question.decoy_count - @chosen.size
   if missing == 0 { return @rules.is_fair(@chosen) }
   if open.size < missing { return false }
@@ -92,6 +109,11 @@ fn Search.extend(edit self, open: [Id]) -> Bool fails Obstacle {
 // `tried` has the items that were already tried at this depth. Every panel with one of those has
 // been ruled out, so deeper calls leave them out.
 fn Search.extend_with(edit self, item: Id, open: [Id], edit tried: Set<Id>) -> Bool {
+  claim @steps.limit == old @steps.limit
+  claim if fails Obstacle(obstacle) {
+    obstacle is :out_of_steps(limit, _) and limit == @steps.limit
+  }
+
   tried.add(item)
   @chosen.push(item)
   rest = if @chosen.size == @rules.question.decoy_count {
@@ -137,6 +159,12 @@ fn Search.note_miss(edit self, tilt: Tilt) {
 
 // Returns the obstacle, if counting is enough to show one.
 fn shortage(rules: Rules, candidates: [Id]) -> Obstacle? {
+  claim if result is some(obstacle) and rules.has_candidates(candidates) {
+    rules.has_true_facts(obstacle)
+  }
+
+  claim result is not some(:out_of_steps(_, _))
+
   needed = rules.question.decoy_count
   distinct = rules.bank.count_meanings(candidates)
   if distinct >= needed {
@@ -144,8 +172,7 @@ fn shortage(rules: Rules, candidates: [Id]) -> Obstacle? {
     return :giveaway(column.name)
   }
 
-  found =
-    candidates.size + rules.bank.equivalents_of(rules.answer).count(item => rules.is_in_band(item))
+  found = candidates.size + rules.count_equivalents_in_band()
   if found < needed {
     :too_few_in_band(found, needed)
   } else {
