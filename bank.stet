@@ -104,6 +104,11 @@ pub fn Bank.new(
     }
   }
 
+  claim succeeds
+    == (all_look_different(items) and every set in equivalents {
+      every item in set { items.has(item) }
+    })
+
   ids = index_items(items)
   meanings = group_meanings(ids, items.size, equivalents)
   columns = traits.map(declared => tabulate(declared, items))
@@ -116,9 +121,17 @@ fn tabulate(declared: Trait, items: [Text]) -> Column {
 
 fn index_items(items: [Text]) -> Map<Text, Id> {
   claim if succeeds { is_index_of(result, items) }
+  claim succeeds == all_look_different(items)
 
   var ids = Map<Text, Id>(), seen = Set<Text>()
   for id, item in items {
+    invariant all_look_different(items[..id])
+    invariant every form: Text {
+      seen.has(form) == any earlier in items[..id] { unicode.nfc(earlier) == form }
+    }
+
+    invariant is_index_of(ids, items[..id])
+
     // An accented letter can be encoded in two ways, which would look like the same choice twice.
     if ids.has(item) or not seen.add(unicode.nfc(item)) { fail Problem.duplicate_item(item) }
     ids[item] = id
@@ -127,10 +140,20 @@ fn index_items(items: [Text]) -> Map<Text, Id> {
   ids
 }
 
+spec fn all_look_different(items: [Text]) -> Bool {
+  every i in 0..items.size {
+    every j in 0..i { unicode.nfc(items[i]) != unicode.nfc(items[j]) }
+  }
+}
+
 fn group_meanings(ids: Map<Text, Id>, item_count: Size, equivalents: [List<Text>]) -> List<Size> {
   proved require every _, id in ids { id < item_count }
   proved require every a, a_id in ids {
     every b, b_id in ids { a == b or a_id != b_id }
+  }
+
+  claim succeeds == every set in equivalents {
+    every item in set { ids.has(item) }
   }
 
   claim if succeeds { result.size == item_count }

@@ -21,6 +21,7 @@ internal fn build(
 ) -> List<Outcome> {
   claim if succeeds { promises.answers_fairly(bank, questions, result) }
   claim if succeeds { promises.keeps_limits(bank, reuse, result) }
+  claim succeeds == promises.names_only_items(bank, questions, reuse)
 
   var batch = Batch { plan: Plan(bank, look_up(bank, questions), reuse), seed }
   var obstacles = Map<Size, Obstacle>()
@@ -60,6 +61,7 @@ internal fn build(
 }
 
 fn look_up(bank: Bank, questions: [Question]) -> List<Rules> {
+  claim succeeds == every question in questions { bank.items.has(question.answer) }
   claim if succeeds { result.size == questions.size }
   claim if succeeds {
     every at, rules in result { rules.is_for(bank, questions[at]) }

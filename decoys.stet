@@ -38,6 +38,7 @@ pub fn build_batch(
 ) -> List<Outcome> fails Problem {
   claim if succeeds { promises.answers_fairly(bank, questions, result) }
   claim if succeeds { promises.keeps_limits(bank, reuse, result) }
+  claim succeeds == promises.names_only_items(bank, questions, reuse)
 
   batch.build(bank, questions, seed, reuse)
 }
@@ -45,6 +46,8 @@ pub fn build_batch(
 // Builds one panel, as a batch of its own.
 pub fn build_panel(bank: Bank, question: Question, seed: Int) -> Panel fails Problem | Unfilled {
   claim if succeeds { promises.is_fair_panel(bank, question, result) }
+  claim if fails Unfilled(unfilled) { promises.is_true_refusal(bank, question, unfilled) }
+  claim (fails Problem) == not bank.items.has(question.answer)
 
   match build_batch(bank, [question], seed)[0] {
     :filled(filled) => filled

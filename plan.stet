@@ -33,6 +33,7 @@ internal type Plan {
   }
 
 internal fn Plan.new(bank: Bank, take rules: List<Rules>, reuse: ReuseLimits) -> Plan {
+  claim succeeds == every item, _ in reuse.by_item { bank.items.has(item) }
   claim if succeeds {
     identical(result.rules, old rules) and result.limits.size == bank.items.size
   }

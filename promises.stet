@@ -2,7 +2,7 @@
 
 import ./bank { Bank, Percent }
 import ./batch { Outcome }
-import ./obstacle { Obstacle }
+import ./obstacle { Obstacle, Unfilled }
 import ./panel { Panel, Reason }
 import ./plan { ReuseLimits }
 import ./rules { Question }
@@ -12,12 +12,14 @@ internal spec fn answers_fairly(bank: Bank, questions: [Question], outcomes: [Ou
   outcomes.size == questions.size and every at, outcome in outcomes {
     match outcome {
       :filled(panel) => is_fair_panel(bank, questions[at], panel)
-      :unfilled(unfilled) => {
-        unfilled.answer == questions[at].answer
-          and has_true_facts(bank, questions[at], bank.position(unfilled.answer), unfilled.obstacle)
-      }
+      :unfilled(unfilled) => is_true_refusal(bank, questions[at], unfilled)
     }
   }
+}
+
+internal spec fn is_true_refusal(bank: Bank, question: Question, unfilled: Unfilled) -> Bool {
+  unfilled.answer == question.answer
+    and has_true_facts(bank, question, bank.position(unfilled.answer), unfilled.obstacle)
 }
 
 // Whether what an obstacle says about the band and the traits is true. That a search has ruled out
@@ -51,6 +53,11 @@ internal spec fn band_size(bank: Bank, question: Question, answer: Int) -> Int {
 
 internal spec fn could_be_decoy(bank: Bank, question: Question, answer: Int, item: Int) -> Bool {
   not bank.has_same_meaning(answer, item) and is_in_band(bank, question, answer, item)
+}
+
+internal spec fn names_only_items(bank: Bank, questions: [Question], reuse: ReuseLimits) -> Bool {
+  (every question in questions { bank.items.has(question.answer) })
+    and every item, _ in reuse.by_item { bank.items.has(item) }
 }
 
 internal spec fn keeps_limits(bank: Bank, reuse: ReuseLimits, outcomes: [Outcome]) -> Bool {
