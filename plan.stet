@@ -88,6 +88,7 @@ internal fn Plan.swapped(self, at: Size, released: Id, taken: Id) -> List<Id> {
 internal fn Plan.assign(edit self, at: Size, take decoys: List<Id>) {
   require @rules[at].is_fair(decoys)
   require decoys.all(decoy => @decoys[at].has(decoy) or @has_room(decoy))
+  claim @has_terms_of(old self) and @keeps_panels_of(old self) and not @decoys[at].is_empty()
 
   for done, decoy in @decoys[at] {
     invariant @uses.size == old @uses.size
