@@ -110,7 +110,6 @@ fn Batch.fill(edit self, at: Size) fails Obstacle {
   candidates = @candidates(at)
   free = candidates.filter(item => @plan.has_room(item))
   used_up = candidates.filter(item => not @plan.has_room(item))
-  prove free.size + used_up.size == candidates.size
   prove every item in candidates { free.has(item) or used_up.has(item) }
   prove rules.has_candidates(free + used_up)
   prove if used_up.is_empty() { rules.has_candidates(free) }

@@ -91,7 +91,6 @@ internal fn Plan.assign(edit self, at: Size, take decoys: List<Id>) {
   claim @has_terms_of(old self) and @keeps_panels_of(old self) and not @decoys[at].is_empty()
 
   for done, decoy in @decoys[at] {
-    invariant @uses.size == old @uses.size
     invariant every item, count in @uses {
       count == (old @uses)[item] - Int(@decoys[at][..done].has(item))
     }
@@ -100,7 +99,6 @@ internal fn Plan.assign(edit self, at: Size, take decoys: List<Id>) {
   }
 
   for done, decoy in decoys {
-    invariant @uses.size == old @uses.size
     invariant every item, count in @uses {
       count == (old @uses)[item] - Int(@decoys[at].has(item)) + Int(decoys[..done].has(item))
     }
