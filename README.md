@@ -90,27 +90,43 @@ that fool people most are tried first. Save `bank.history()` as JSON, and give i
 ## What's proved
 Every set of decoys is checked as it's accepted, on every call, and a search that proposed a bad one
 would panic. It's proved that nothing gets around that check, and that in what's returned:
-- No decoy is equivalent to the answer or to another decoy. Items that you put in one set, or in
-  sets that overlap, count as equivalent.
+- No decoy is equivalent to the answer or to another decoy.
 - For each declared trait, some decoy has the answer's value.
-- A panel has as many decoys as you asked for, each with its resemblance in the band. That's never
-  below the similarity, and equals it until someone picks the decoy.
+- A panel has as many decoys as you asked for, each with its resemblance in the band.
 - The answer is neither the odd one out nor the obvious center, by `margin` and `balances_traits`.
 - No item is a decoy in more of a batch's panels than its limit.
-- Each question has one outcome, and a panel's choices are its answer and its decoys, once each.
 
-It's also proved that `learn` changes only the tallies, and nothing at all if it fails. The proofs
-are checked with the similarity and the traits in `words`, and cover calls that return.
-promises.stet states the rules.
+These are proved too:
+- A bank keeps the items, the similarity and the traits that you gave it, and starts with no
+  tallies. Items are equivalent if they're in one set or in sets that overlap, and not otherwise.
+- A bank is refused only for a duplicate or unknown item, and a batch only for an unknown one.
+- Each question has one outcome, and a panel's choices are its answer and its decoys, once each.
+- Every field of a decoy's reason is true.
+- `:too_few_in_band` has the band's true size. With `:too_many_equivalents`, the band does have
+  enough items. With `:giveaway`, no possible decoy shares the trait that it names.
+- An attempt to fill a panel that fails changes no other panel and uses nothing up, and one that
+  succeeds leaves the filled panels filled.
+- Resemblance follows the formula above, rounded down.
+- `learn`, `report_confusion` and `report_pick` add just what was reported to the tallies, and change
+  nothing else. If they fail, they change nothing at all. `history` lists the tallies exactly.
+- `learn` is refused only for an unknown item, an item confused with itself, or a count past 2^56.
+
+promises.stet states the rules for panels, and bank.stet and learning.stet state the rest. The proofs
+cover calls that return, so they don't rule out a panic. They're checked with the similarity and the
+traits in `words`, and in proved.stet with ones that read from any tables, which stand for yours.
 
 ## What's only tested
-The proofs would allow a package that filled no panels. These are tested against a brute-force model
-on thousands of small cases:
-- A lone panel is filled whenever a fair one exists, unless the search runs out of steps.
-- Items that no set links aren't treated as equivalent.
-- Each obstacle is true, and so is each decoy's reason.
+The proofs would allow a package that filled no panels, and blamed `:conflicting_traits` for it.
+These are tested against a brute-force model on thousands of small cases:
+- A lone panel is filled whenever a fair one exists, unless the search runs out of steps. A search
+  tries no set of decoys twice.
+- `:conflicting_traits`, `:unbalanced` and `:reuse_limit` are true, and so is the `distinct` of
+  `:too_many_equivalents`. `:unbalanced` names the imbalance of the panel that came nearest.
 - Where only bands and reuse limits matter, a question gets `:reuse_limit` only if there's no way to
   fill it along with the earlier ones that were filled, however few steps it has.
+- Where only the band matters, the decoys are the items that fool people most.
 
-The tallies and the formula for resemblance, the shuffling, the measures in `words` and the time that
-large batches take are tested by examples.
+Examples test that a search which runs out of steps is reported as that, and which reports
+`report_confusion` and `report_pick` accept. They also test the wording of reasons, obstacles and
+problems, saving as JSON, the shuffling, the measures in `words`, and that course-sized batches are
+filled. test/large.stet prints how long those take, and nothing checks that time.
