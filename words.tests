@@ -45,3 +45,8 @@ expect is_shared(word_count(), "give up", " put  off ") and not is_shared(word_c
 expect is_shared(word_count(), "give up", "put\u{a0}off")
 expect is_shared(capitalization(), "Éire", "Peru") and is_shared(capitalization(), "", "iPod")
 expect not is_shared(capitalization(), "Turkey", "turkey")
+
+test "a word is as like the answer when its accents are separate characters" {
+  expect by_spelling("\u{e9}t\u{e9}", "\u{e9}t\u{e9}s") == 75
+  expect by_spelling("\u{e9}t\u{e9}", "e\u{301}te\u{301}s") == 75
+}
