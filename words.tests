@@ -50,3 +50,18 @@ test "a word is as like the answer when its accents are separate characters" {
   expect by_spelling("\u{e9}t\u{e9}", "\u{e9}t\u{e9}s") == 75
   expect by_spelling("\u{e9}t\u{e9}", "e\u{301}te\u{301}s") == 75
 }
+
+test "no measure can tell two encodings of a word apart" {
+  traits = [length(), word_count(), capitalization()]
+  for code in 0..0x3_0000 {
+    letter = Char.of(u32(code)) else continue
+    word = "{letter}ab"
+    if unicode.nfd(word) == word { continue }
+
+    for encoded in [unicode.nfd(word), unicode.nfc(word)] {
+      expect by_spelling(encoded, "ab") == by_spelling(word, "ab")
+      expect by_spelling(word, encoded) == 100 and by_spelling(encoded, word) == 100
+      expect traits.all(declared => is_shared(declared, encoded, word))
+    }
+  }
+}
