@@ -9,12 +9,12 @@ pub type Percent = bank.Percent
 pub type Trait = bank.Trait
 
 // The share of the longer item's characters that needn't be edited to get the other. Swapping two
-// neighbors is one edit.
+// neighbors is one edit. It makes no difference how an accent is encoded.
 pub fn by_spelling(a: Str, b: Str) -> Percent {
   if a.is_ascii() and b.is_ascii() {
     share_unedited(a.bytes, b.bytes)
   } else {
-    share_unedited(a.char_list(), b.char_list())
+    share_unedited(unicode.nfc(a).char_list(), unicode.nfc(b).char_list())
   }
 }
 
@@ -65,9 +65,10 @@ fn length_in_steps(item: Str, step: Size) -> Text { "{unicode.grapheme_count(ite
 fn count_words(item: Str) -> Text { "{unicode.words(item).size}" }
 
 fn first_case(item: Str) -> Text {
-  if item.char_list().first() is some(first) and unicode.is_upper(first) {
-    "capital"
-  } else {
-    "other"
-  }
+  if item.char_list().first() is some(first) and is_capital(first) { "capital" } else { "other" }
+}
+
+// A few capitals, such as ᾈ and ǅ, are title case and not upper case.
+fn is_capital(letter: Char) -> Bool {
+  unicode.is_upper(letter) or unicode.category(letter) == :titlecase_letter
 }

@@ -5,7 +5,7 @@ expect by_spelling("cat", "dog") == 0 and by_spelling("", "dog") == 0
 
 test "spelling is as alike in one direction as in the other" (a: Text, b: Text) {
   expect by_spelling(a, b) == by_spelling(b, a)
-  expect (by_spelling(a, b) == 100) == (a == b)
+  expect (by_spelling(a, b) == 100) == (unicode.nfc(a) == unicode.nfc(b))
 }
 
 fn slow_edits(a: Str, b: Str) -> Int {
