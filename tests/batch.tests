@@ -142,3 +142,11 @@ test "no steps are spent on trying to free an item that's banned" {
   outcomes = build_batch(bank_of("a b c d", all_alike), [question], each(0..5), reuse)
   expect outcomes[0] is :unfilled(Unfilled { obstacle: :reuse_limit(_), .. })
 }
+
+test "an obstacle doesn't hold a copy of the whole band" {
+  bank = bank_of(List.filled_by(1_000, n => "{n}").join(" "), all_alike)
+  outcomes = build_batch(bank, [ask("0", 1)], 0, ReuseLimits { each_item: 0 })
+  :unfilled(unfilled) = outcomes[0] else panic("it's filled")
+  expect unfilled.obstacle is :reuse_limit(items) and items.size <= 20
+  expect "{unfilled}".ends_with(" or 994 more")
+}
