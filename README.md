@@ -69,7 +69,7 @@ first, but their panels swap decoys to make room for later ones.
 | `:giveaway(trait)` | No possible decoy shares this trait with the answer. |
 | `:conflicting_traits` | No one set of decoys matches all the traits. |
 | `:unbalanced(how)` | The answer always stands out: `:obvious_center`, `:odd_one_out` or `:converging_traits`. |
-| `:reuse_limit(items)` | It needs one of these, and they're at their limits. Rebuilding other panels from scratch might still free one, which isn't tried. |
+| `:reuse_limit(items, more)` | It needs an item that's at its limit. Up to 20 of those are listed, and `more` counts the rest. Rebuilding other panels from scratch might still free one, which isn't tried. |
 | `:out_of_steps(steps, nearest_miss)` | A search for decoys or for swaps gave up, so a panel may exist. |
 
 A mistake in the input, such as an unknown item, fails the whole call with a `Problem`.

@@ -11,6 +11,9 @@ import ./promises
 import ./rules { Question, Rules }
 import ./search { Steps }
 
+// A band can have most of the bank in it, which is too much to copy for each unfilled question.
+const max_listed = 20
+
 pub type Outcome = filled(Panel) | unfilled(Unfilled)
 
 internal fn build(
@@ -125,7 +128,9 @@ fn Batch.fill(edit self, at: Size) fails Obstacle {
       // A search that was cut short hasn't shown that the limits are to blame.
       if obstacle is :out_of_steps(_, _) { fail obstacle }
       if steps.has_run_out { fail Obstacle.out_of_steps(rules.question.max_steps, none) }
-      fail Obstacle.reuse_limit(used_up.map(item => rules.bank.items[item]))
+
+      listed = used_up.first_items(max_listed).map(item => rules.bank.items[item])
+      fail Obstacle.reuse_limit(listed, used_up.size - listed.size)
     }
   }
 

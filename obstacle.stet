@@ -13,9 +13,9 @@ pub type Obstacle =
   // The answer stands out of every panel that passes the other rules. This is how it stood out of
   // the one that came nearest.
   | unbalanced(Imbalance)
-  // The panel could be filled by itself, but only with some of these items, which have all reached
-  // their limits in this batch.
-  | reuse_limit(List<Text>)
+  // The panel could be filled by itself, but only with some item that has reached its limit in this
+  // batch. `items` has the first 20 of those that could be decoys, and `more` counts the rest.
+  | reuse_limit(items: List<Text>, more: Size)
   // The search took this many steps without an answer either way, so a panel may still exist.
   | out_of_steps(steps: Size, nearest_miss: Imbalance?)
 
@@ -34,7 +34,8 @@ pub Obstacle is Shown {
       :giveaway(name) => "no possible decoy has the answer's {name}"
       :conflicting_traits => "no set of decoys matches all of the answer's traits"
       :unbalanced(imbalance) => "even with the best decoys, {imbalance.description}"
-      :reuse_limit(items) => "it needs an item that's at its reuse limit: {first_few(items)}"
+      :reuse_limit(items, more) =>
+        "it needs an item that's at its reuse limit: {first_few(items, more)}"
       :out_of_steps(steps, none) => "the search stopped at max_steps ({steps})"
       :out_of_steps(steps, some(imbalance)) =>
         "the search stopped at max_steps ({steps}), and in its best try {imbalance.description}"
@@ -42,10 +43,10 @@ pub Obstacle is Shown {
   }
 }
 
-fn first_few(items: [Text]) -> Text {
+fn first_few(items: [Text], more: Size) -> Text {
   shown = items.first_items(5)
-  if shown.size == items.size { return shown.join(", ") }
-  "{shown.join(", ")} or {items.size - shown.size} more"
+  hidden = items.size - shown.size + more
+  if hidden == 0 { shown.join(", ") } else { "{shown.join(", ")} or {hidden} more" }
 }
 
 pub data Unfilled { answer: Text, obstacle: Obstacle }

@@ -15,6 +15,7 @@ expect said(:out_of_steps(8, some(:converging_traits)))
 
 test "a long list of items at their limits is cut short" {
   items: List<Text> = ["a", "b", "c", "d", "e", "f", "g"]
-  expect said(:reuse_limit(items[..5])).ends_with("limit: a, b, c, d, e")
-  expect said(:reuse_limit(items)).ends_with("limit: a, b, c, d, e or 2 more")
+  expect said(:reuse_limit(items[..5], 0)).ends_with("limit: a, b, c, d, e")
+  expect said(:reuse_limit(items, 0)).ends_with("limit: a, b, c, d, e or 2 more")
+  expect said(:reuse_limit(items, 10)).ends_with("limit: a, b, c, d, e or 12 more")
 }

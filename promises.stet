@@ -43,7 +43,7 @@ internal spec fn has_true_facts(
     }
     :out_of_steps(steps, _) => steps == question.max_steps
     // Or a batch's obstacles would grow with its questions times its items.
-    :reuse_limit(items) => items.size <= 20
+    :reuse_limit(items, _) => items.size <= 20
     :conflicting_traits | :unbalanced(_) => true
   }
 }

@@ -56,7 +56,7 @@ fn check_obstacle(world: World, question: Question, obstacle: Obstacle) {
       expect world.traits.all(values => can_match(world, question, values))
     }
     :unbalanced(imbalance) => expect world.nearest_misses(question, masked).has(imbalance)
-    :reuse_limit(_) => panic("one panel has no limits")
+    :reuse_limit(_, _) => panic("one panel has no limits")
     :out_of_steps(_, _) => panic("a world this small is searched in full")
   }
 }
@@ -67,7 +67,7 @@ table kind_of(obstacle: Obstacle) -> Str {
   :giveaway(_)                => "giveaway"
   :conflicting_traits         => "conflict"
   :unbalanced(imbalance)      => imbalance.name
-  :reuse_limit(_)             => "reuse"
+  :reuse_limit(_, _)          => "reuse"
   :out_of_steps(_, _)         => "steps"
 }
 
@@ -181,7 +181,8 @@ fn check_batch(seed: Int, is_plain: Bool, is_hurried: Bool) {
     }
 
     expect unfilled.answer == question.answer
-    if unfilled.obstacle is :reuse_limit(items) {
+    if unfilled.obstacle is :reuse_limit(items, more) {
+      expect more == 0
       panels = world.fair_decoys(question)
       expect items.all(item => room[number(item)] == 0) and not panels.is_empty()
       expect panels.all(decoys => decoys.any(decoy => items.has("{decoy}")))

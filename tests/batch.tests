@@ -65,7 +65,7 @@ test "a panel won't give up the decoy that keeps it fair" {
   reuse = ReuseLimits { each_item: 1 }
   outcomes = build_batch(bank, [ask("a0", 1), ask("a0", 1)], each(0..5), reuse)
   expect summarize(outcomes)[0] == "a10"
-  expect outcomes[1] == :unfilled(Unfilled { answer: "a0", obstacle: :reuse_limit(["a10"]) })
+  expect outcomes[1] == :unfilled(Unfilled { answer: "a0", obstacle: :reuse_limit(["a10"], 0) })
 }
 
 test "a search for swaps that runs out of steps doesn't blame the limits" {
@@ -118,7 +118,7 @@ test "the limits aren't blamed after the first search runs out, even if the one 
   expect if max_steps == 7 {
     unfilled.obstacle == :out_of_steps(7, none)
   } else {
-    unfilled.obstacle is :reuse_limit(items) and items.sorted() == ["app", "aqq", "wwc"]
+    unfilled.obstacle is :reuse_limit(items, 0) and items.sorted() == ["app", "aqq", "wwc"]
   }
 }
 
@@ -133,20 +133,20 @@ test "no steps are spent on swaps once the batch is full" {
   questions = List.filled(2, Question { ..ask("a", 2), max_steps: 2 })
   reuse = ReuseLimits { each_item: 1, by_item: Map.of_pairs([("a", 0)]) }
   outcomes = build_batch(bank_of("a b c d", all_alike), questions, each(0..5), reuse)
-  expect outcomes[1] is :unfilled(Unfilled { obstacle: :reuse_limit(_), .. })
+  expect outcomes[1] is :unfilled(Unfilled { obstacle: :reuse_limit(_, _), .. })
 }
 
 test "no steps are spent on trying to free an item that's banned" {
   question = Question { ..ask("a", 1), max_steps: 1 }
   reuse = ReuseLimits { each_item: 0, by_item: Map.of_pairs([("a", 1)]) }
   outcomes = build_batch(bank_of("a b c d", all_alike), [question], each(0..5), reuse)
-  expect outcomes[0] is :unfilled(Unfilled { obstacle: :reuse_limit(_), .. })
+  expect outcomes[0] is :unfilled(Unfilled { obstacle: :reuse_limit(_, _), .. })
 }
 
 test "an obstacle doesn't hold a copy of the whole band" {
   bank = bank_of(List.filled_by(1_000, n => "{n}").join(" "), all_alike)
   outcomes = build_batch(bank, [ask("0", 1)], 0, ReuseLimits { each_item: 0 })
   :unfilled(unfilled) = outcomes[0] else panic("it's filled")
-  expect unfilled.obstacle is :reuse_limit(items) and items.size <= 20
+  expect unfilled.obstacle is :reuse_limit(items, 979) and items.size == 20
   expect "{unfilled}".ends_with(" or 994 more")
 }
