@@ -150,3 +150,10 @@ test "an obstacle doesn't hold a copy of the whole band" {
   expect unfilled.obstacle is :reuse_limit(items, 979) and items.size == 20
   expect "{unfilled}".ends_with(" or 994 more")
 }
+
+test "no steps are spent on swaps when the only room left is in items that no panel can use" {
+  questions = List.filled(2, Question { ..ask("10", 2, 90, 100), max_steps: 2 })
+  bank = bank_of("10 11 12 13 70 80 90", by_number)
+  outcomes = build_batch(bank, questions, each(0..5), ReuseLimits { each_item: 1 })
+  expect outcomes[1] is :unfilled(Unfilled { obstacle: :reuse_limit(_, _), .. })
+}
