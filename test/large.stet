@@ -1,4 +1,5 @@
-// Builds batches the size of a whole course, and checks that nearly every panel is filled.
+// Builds batches the size of a whole course, and checks that nearly every panel is filled, and
+// that finding a batch full doesn't take much longer than filling it.
 
 import decoys { Band, Bank, Question, ReuseLimits, build_batch }
 import random
@@ -40,11 +41,32 @@ fn fill(item_count: Size, question_count: Size, decoy_count: Size) -> Int {
   filled
 }
 
+fn time_batch(bank: Bank, reuse: ReuseLimits) -> Duration {
+  questions = bank.items.map(answer => Question { answer, band: Band { low: 10, high: 60 } })
+  start = Clock.monotonic()
+  _ = build_batch(bank, questions, 1, reuse)
+  Clock.monotonic() - start
+}
+
+// Two thirds of these questions can't be filled, though there's always room in the words that fit
+// no band, and in the two that are left over.
+fn is_quick_when_full() -> Bool {
+  bank = Bank(invent_words(3_002) + ["xx", "yyy", "zzzz"], words.by_spelling)
+  unlimited = time_batch(bank, ReuseLimits {})
+  limited = time_batch(bank, ReuseLimits { each_item: 1 })
+  Console.print("{bank.items.size} questions took {limited} with limits, and {unlimited} without")
+  limited <= unlimited * 6
+}
+
 fn main() -> u8 {
   is_roomy_filled = fill(20_000, 1_000, 3) == 1_000
   is_wide_filled = fill(5_000, 200, 9) >= 195
 
   // Here every word is needed, and then there are none left for the other questions.
   is_tight_filled = fill(1_500, 1_500, 3) >= 495
-  if is_roomy_filled and is_wide_filled and is_tight_filled { 0 } else { 1 }
+  if is_roomy_filled and is_wide_filled and is_tight_filled and is_quick_when_full() {
+    0
+  } else {
+    1
+  }
 }

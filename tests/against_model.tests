@@ -1,5 +1,6 @@
 import decoys {
-  Imbalance, Obstacle, Outcome, Panel, Question, ReuseLimits, Unfilled, build_batch, build_panel,
+  Band, Imbalance, Obstacle, Outcome, Panel, Question, ReuseLimits, Unfilled, build_batch,
+  build_panel,
 }
 import random
 import ./model { World, number, random_question, random_world }
@@ -238,4 +239,24 @@ fn check_crowded_batch(seed: Int) {
 
 test "a later question never costs an earlier one its panel, and changes nothing unless it's filled" {
   for seed in 0..300 { check_crowded_batch(seed) }
+}
+
+// Work that's wasted on a search shows as an `:out_of_steps`, since each question has few steps.
+test "room in items that no question can use makes no difference to a batch" {
+  for seed in 0..2_000 {
+    var rng = random.new(seed)
+    world = random_world(edit rng, 12)
+    questions = List.filled_by(6, _ => Question {
+      ..random_question(edit rng, world, 3),
+      band: Band { low: 60, high: 100 },
+      max_steps: rng.below(few_steps),
+    })
+
+    bank = world.bank()
+    usable = Set.of(questions.flat_map(question => world.in_band(question)))
+    strays = bank.items.filter(item => not usable.has(number(item)))
+    banning = ReuseLimits { each_item: 1, by_item: Map.of(strays, item => (item, Size(0))) }
+    expect build_batch(bank, questions, seed, ReuseLimits { each_item: 1 })
+      == build_batch(bank, questions, seed, banning)
+  }
 }
