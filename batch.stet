@@ -1,7 +1,8 @@
 // Fills a batch's panels, in the order of its questions.
 
-part swaps
+part reach, swaps
 
+import bitset { BitSet }
 import random
 import ./bank { Bank, Id }
 import ./obstacle { Obstacle, Unfilled }
@@ -80,6 +81,8 @@ type Batch {
   seed: Int,
   // These are kept only for questions whose panels were asked to swap, since they can be long.
   known_candidates: Map<Size, List<Id>> = Map(),
+  // What has been found to have too little room, since the plan last changed.
+  dead_ends: Map<Swaps, Reach> = Map(),
 }
 
 type Purpose = choosing | laying_out
@@ -135,4 +138,5 @@ fn Batch.fill(edit self, at: Size) fails Obstacle {
   }
 
   @plan.assign(at, decoys)
+  @dead_ends.clear()
 }

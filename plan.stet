@@ -58,15 +58,10 @@ internal fn Plan.has_room(self, item: Id, times: Size = 1) -> Bool {
   @uses[item] + times <= limit
 }
 
-// Whether the limits, taken together, allow this many more decoys.
-internal fn Plan.has_room_for(self, count: Size) -> Bool {
-  var missing = Int(count)
-  for item, limit in @limits {
-    missing -= (limit else return true) - @uses[item]
-    if missing <= 0 { return true }
-  }
-
-  false
+// How many more times an item can be used. One with no limit has as much room as can be asked for.
+internal fn Plan.room(self, item: Id) -> Size {
+  limit = @limits[item] else return 1 << 56
+  limit - @uses[item]
 }
 
 // For each item, the questions whose panels have it as a decoy.
@@ -82,6 +77,11 @@ internal fn Plan.holders(self) -> List<List<Size>> {
 // What a question's decoys would be with one replaced.
 internal fn Plan.swapped(self, at: Size, released: Id, taken: Id) -> List<Id> {
   @decoys[at].map(decoy => if decoy == released { taken } else { decoy })
+}
+
+// Whether a question's panel would still be fair with one decoy replaced. This ignores the limits.
+internal fn Plan.can_swap(self, at: Size, released: Id, taken: Id) -> Bool {
+  @rules[at].is_fair(@swapped(at, released, taken))
 }
 
 // Sets a question's decoys. Every decoy comes in through here, so a search needn't be trusted.

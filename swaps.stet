@@ -13,9 +13,7 @@ fn Batch.rearrange(edit self, at: Size, candidates: [Id], edit steps: Steps) -> 
   claim if result is none { identical(@plan, old @plan) }
 
   rules = @plan.rules[at]
-
-  // A swap only moves room about, so once a batch is full, no search is needed to know it.
-  if not @plan.has_room_for(rules.question.decoy_count) { return none }
+  if not @may_make_room(candidates, rules.question.decoy_count) { return none }
 
   var open = candidates.filter(item => @plan.limits[item] != 0)
   loop {
@@ -73,7 +71,7 @@ fn Batch.find_chain(
       for taken in @known_candidates[at] {
         if is_reached[taken] { continue }
         if not steps.take_one() { return none }
-        if not @plan.rules[at].is_fair(@plan.swapped(at, released, taken)) { continue }
+        if not @plan.can_swap(at, released, taken) { continue }
 
         is_reached[taken] = true
         chains[taken] = Swap { at, released }

@@ -157,3 +157,11 @@ test "no steps are spent on swaps when the only room left is in items that no pa
   outcomes = build_batch(bank, questions, each(0..5), ReuseLimits { each_item: 1 })
   expect outcomes[1] is :unfilled(Unfilled { obstacle: :reuse_limit(_, _), .. })
 }
+
+test "one swap can make another fair" {
+  // Only once the first panel has "aa40", which matches both letters, can it take "cc41".
+  bank = bank_of("aa50 bb70 ab60 ba61 aa40 cc41", by_number, traits: letters(2))
+  questions = [ask("aa50", 2, 85), ask("bb70", 2, 85)]
+  outcomes = build_batch(bank, questions, each(0..20), ReuseLimits { each_item: 1 })
+  expect summarize(outcomes) == ["aa40 cc41", "ab60 ba61"]
+}
