@@ -79,8 +79,8 @@ fn look_up(bank: Bank, questions: [Question]) -> List<Rules> {
 type Batch {
   plan: Plan,
   seed: Int,
-  // These are kept only for questions whose panels were asked to swap, since they can be long.
-  known_candidates: Map<Size, List<Id>> = Map(),
+  // For the panels that were asked to swap. As lists, these could take gigabytes.
+  known_candidates: Map<Size, BitSet> = Map(),
   // What has been found to have too little room, since the plan last changed.
   dead_ends: Map<Swaps, Reach> = Map(),
 }
@@ -94,9 +94,22 @@ fn Batch.rng(self, at: Size, purpose: Purpose) -> random.Rng {
   random.stream(@seed, 2 * (at * rules.bank.items.size + rules.answer) + Int(purpose))
 }
 
-fn Batch.candidates(self, at: Size) -> List<Id> {
+fn Batch.rank(self, at: Size, take candidates: List<Id>) -> List<Id> {
   var rng = @rng(at, :choosing)
-  search.list_candidates(@plan.rules[at], edit rng)
+  search.rank(@plan.rules[at], candidates, edit rng)
+}
+
+// A question's candidates, apart from those in `excluded`.
+fn Batch.other_candidates(edit self, at: Size, excluded: BitSet) -> List<Id> {
+  claim identical(@plan, old @plan)
+
+  if not @known_candidates.has(at) {
+    @known_candidates[at] = BitSet.of(search.list_candidates(@plan.rules[at]))
+  }
+
+  var others = copy @known_candidates[at]
+  others.remove_all(excluded)
+  others.list()
 }
 
 fn Batch.lay_out(self, at: Size) -> Panel {
@@ -113,7 +126,7 @@ fn Batch.fill(edit self, at: Size) fails Obstacle {
   }
 
   rules = @plan.rules[at]
-  candidates = @candidates(at)
+  candidates = @rank(at, search.list_candidates(rules))
   free = candidates.filter(item => @plan.has_room(item))
   used_up = candidates.filter(item => not @plan.has_room(item))
   prove every item in candidates { free.has(item) or used_up.has(item) }

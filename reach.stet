@@ -33,9 +33,7 @@ fn Batch.may_reach(edit self, candidates: [Id], needed: Size, swaps: Swaps) -> B
     decreases queue.size + holders.size - reach.items.count()
 
     for at in holders[released] {
-      if not @known_candidates.has(at) { @known_candidates[at] = @candidates(at) }
-      for taken in @known_candidates[at] {
-        if reach.items.has(taken) { continue }
+      for taken in @other_candidates(at, reach.items) {
         if swaps == :fair and not @plan.can_swap(at, released, taken) { continue }
 
         if reach.add(taken, @plan.room(taken)) { queue.push_back(taken) }

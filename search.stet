@@ -6,10 +6,8 @@ import ./obstacle { Obstacle }
 import ./promises
 import ./rules { Rules, Tilt }
 
-// Returns every item that could be a decoy, in the order to try them. Those that fool people most
-// often come first. The rest of the band is equally good, so its order is random, and a learner
-// can't memorize an answer's company.
-internal fn list_candidates(rules: Rules, edit rng: random.Rng) -> List<Id> {
+// Returns every item that could be a decoy.
+internal fn list_candidates(rules: Rules) -> List<Id> {
   claim rules.has_candidates(result)
 
   var candidates = List<Id>()
@@ -19,6 +17,15 @@ internal fn list_candidates(rules: Rules, edit rng: random.Rng) -> List<Id> {
 
     if rules.is_candidate(item) { candidates.push(item) }
   }
+
+  candidates
+}
+
+// Puts candidates in the order to try them. Those that fool people most often come first. The rest
+// of the band is equally good, so its order is random, and a learner can't memorize an answer's
+// company.
+internal fn rank(rules: Rules, take candidates: List<Id>, edit rng: random.Rng) -> List<Id> {
+  claim is_permutation(result, old candidates)
 
   rng.shuffle(edit candidates)
   candidates.sort_by_int(item => -rules.bank.counts(rules.answer, item).share_of(100))

@@ -57,23 +57,21 @@ fn Batch.find_chain(
   edit steps: Steps,
 ) -> Id? {
   holders = @plan.holders()
-  var is_reached = List.filled(holders.size, false), queue = Deque<Id>()
-  is_reached[target] = true
+  var reached = BitSet.of([target]), queue = Deque<Id>()
   queue.push_back(target)
   while queue.pop_front() is some(released) {
-    decreases queue.size + is_reached.count(reached => not reached)
+    decreases queue.size + holders.size - reached.count()
 
     for at in holders[released] {
       // Two swaps that are each fair may not be fair together.
       if chain_from(released, chains).any(((_, swap)) => swap.at == at) { continue }
 
-      if not @known_candidates.has(at) { @known_candidates[at] = @candidates(at) }
-      for taken in @known_candidates[at] {
-        if is_reached[taken] { continue }
+      others = @other_candidates(at, reached)
+      for taken in @rank(at, others) {
         if not steps.take_one() { return none }
         if not @plan.can_swap(at, released, taken) { continue }
 
-        is_reached[taken] = true
+        reached.add(taken)
         chains[taken] = Swap { at, released }
         if @plan.has_room(taken, if wanted.has(taken) { 2 } else { 1 }) { return taken }
         queue.push_back(taken)
