@@ -165,3 +165,11 @@ test "one swap can make another fair" {
   outcomes = build_batch(bank, questions, each(0..20), ReuseLimits { each_item: 1 })
   expect summarize(outcomes) == ["aa40 cc41", "ab60 ba61"]
 }
+
+test "a question leaves an earlier panel the spare item that it needs for a swap" {
+  // "a10" has to have "a50", and either "b40" or "c0". The first panel can only swap to "b40".
+  bank = bank_of("c0 a10 b40 a50 p70 p71", by_number, traits: letters(1))
+  questions = [ask("p70", 2, 70), ask("a10", 2, 60)]
+  outcomes = build_batch(bank, questions, each(0..20), ReuseLimits { each_item: 1 })
+  expect summarize(outcomes) == ["b40 p71", "a50 c0"]
+}
