@@ -260,3 +260,44 @@ test "room in items that no question can use makes no difference to a batch" {
       == build_batch(bank, questions, seed, banning)
   }
 }
+
+// Whether the last question would have a panel if one earlier panel changed one decoy.
+fn is_one_swap_away(world: World, questions: [Question], outcomes: [Outcome], limit: Size) -> Bool {
+  panels = outcomes.map(outcome => match outcome {
+    :filled(panel) => panel.decoys.map(decoy => number(decoy.item))
+    :unfilled(_) => List<Int>()
+  })
+
+  room = List.filled_by(world.size, item => limit - panels.count(decoys => decoys.has(item)))
+  for at, held in panels {
+    if held.is_empty() { continue }
+
+    for decoys in world.fair_decoys(questions[at]) {
+      if decoys.count(decoy => not held.has(decoy)) > 1 { continue }
+
+      left =
+        List.filled_by(world.size, item => room[item] + Int(held.has(item)) - Int(decoys.has(item)))
+      if left.all(count => count >= 0) and can_fill(world, questions.last_items(1), left) {
+        return true
+      }
+    }
+  }
+
+  false
+}
+
+test "whatever the rules, the limits aren't blamed for a question that one swap would fill" {
+  for seed in 0..2_000 {
+    var rng = random.new(seed)
+    world = random_world(edit rng, 10)
+    bank = world.bank()
+    questions = List.filled_by(8, _ => random_question(edit rng, world, 3))
+    limit = Size(rng.between(1, 2))
+    for asked in 1..=questions.size {
+      outcomes = build_batch(bank, questions[..asked], seed, ReuseLimits { each_item: limit })
+      if outcomes[asked - 1] is :unfilled(Unfilled { obstacle: :reuse_limit(_, _), .. }) {
+        expect not is_one_swap_away(world, questions[..asked], outcomes, limit)
+      }
+    }
+  }
+}
