@@ -1,5 +1,6 @@
 // The decoys that a batch's panels have so far, and how often each item has been used.
 
+import bitset { BitSet }
 import ./bank { Bank, Id }
 import ./promises
 import ./rules { Rules }
@@ -62,6 +63,15 @@ internal fn Plan.has_room(self, item: Id, times: Size = 1) -> Bool {
 internal fn Plan.room(self, item: Id) -> Size {
   limit = @limits[item] else return 1 << 56
   limit - @uses[item]
+}
+
+internal fn Plan.used_up(self) -> BitSet {
+  var items = BitSet.new()
+  for item in 0..@uses.size {
+    if not @has_room(item) { items.add(item) }
+  }
+
+  items
 }
 
 // For each item, the questions whose panels have it as a decoy.

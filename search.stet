@@ -73,6 +73,14 @@ internal fn find_decoys(rules: Rules, candidates: [Id], edit steps: Steps) -> Li
   fail Obstacle.conflicting_traits
 }
 
+// Returns a fair set of decoys that has `first` and some of `others`, if its steps find one.
+internal fn find_around(rules: Rules, first: Id, others: [Id], edit steps: Steps) -> List<Id>? {
+  var search = Search { rules, steps }, tried = Set<Id>()
+  is_found = search.extend_with(first, others, edit tried) catch _ { false }
+  steps = search.steps
+  if is_found { search.chosen } else { none }
+}
+
 type Search {
   rules: read Rules,
   chosen: List<Id> = [],

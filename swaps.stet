@@ -12,9 +12,55 @@ fn Batch.rearrange(edit self, at: Size, candidates: [Id], edit steps: Steps) -> 
   claim @plan.has_terms_of(old @plan) and @plan.keeps_panels_of(old @plan)
   claim if result is none { identical(@plan, old @plan) }
 
-  rules = @plan.rules[at]
-  if not @may_make_room(candidates, rules.question.decoy_count) { return none }
+  if not @may_make_room(candidates, @plan.rules[at].question.decoy_count) { return none }
+  if @swap_in_chains(at, candidates, edit steps) is some(decoys) { return decoys }
 
+  var own_steps = Steps { limit: steps.limit }
+  decoys = @swap_once(at, candidates, edit own_steps)
+  if own_steps.has_run_out { steps.has_run_out = true }
+  decoys
+}
+
+// Tries every way to make room with a single swap.
+fn Batch.swap_once(edit self, at: Size, candidates: [Id], edit steps: Steps) -> List<Id>? {
+  claim @plan.has_terms_of(old @plan) and @plan.keeps_panels_of(old @plan)
+  claim if result is none { identical(@plan, old @plan) }
+
+  rules = @plan.rules[at]
+  holders = @plan.holders()
+  used_up = @plan.used_up()
+  free = candidates.filter(item => not used_up.has(item))
+  unmatched = rules.bank.traits.filter(column => rules.gives_away(column, free))
+  for released in candidates {
+    if steps.has_run_out { break }
+    if not used_up.has(released) or holders[released].is_empty() { continue }
+    if unmatched.any(column => rules.gives_away(column, [released])) { continue }
+    if search.find_around(rules, released, free, edit steps) is none { continue }
+
+    for holder in holders[released] {
+      spare = @other_candidates(holder, used_up)
+      for taken in @rank(holder, spare) {
+        if not steps.take_one() { return none }
+        if not @plan.can_swap(holder, released, taken) { continue }
+
+        left = free.filter(item => item != taken or @plan.has_room(item, 2))
+        decoys = search.find_around(rules, released, left, edit steps) else continue
+        @plan.assign(holder, @plan.swapped(holder, released, taken))
+        return decoys
+      }
+    }
+  }
+
+  none
+}
+
+// This gives up for good on items that are stuck alongside the ones that it wanted. That loses
+// nothing if any item is as good as another, but the panel may have needed just those.
+fn Batch.swap_in_chains(edit self, at: Size, candidates: [Id], edit steps: Steps) -> List<Id>? {
+  claim @plan.has_terms_of(old @plan) and @plan.keeps_panels_of(old @plan)
+  claim if result is none { identical(@plan, old @plan) }
+
+  rules = @plan.rules[at]
   var open = candidates.filter(item => @plan.limits[item] != 0)
   loop {
     decreases open.size

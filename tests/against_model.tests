@@ -287,12 +287,17 @@ fn is_one_swap_away(world: World, questions: [Question], outcomes: [Outcome], li
 }
 
 test "whatever the rules, the limits aren't blamed for a question that one swap would fill" {
-  for seed in 0..2_000 {
+  is_hurried = each(false, true)
+  for seed in 0..3_000 {
     var rng = random.new(seed)
     world = random_world(edit rng, 10)
     bank = world.bank()
-    questions = List.filled_by(8, _ => random_question(edit rng, world, 3))
+    var questions = List.filled_by(8, _ => random_question(edit rng, world, 3))
     limit = Size(rng.between(1, 2))
+    if is_hurried {
+      for edit question in questions { question.max_steps = rng.below(few_steps) }
+    }
+
     for asked in 1..=questions.size {
       outcomes = build_batch(bank, questions[..asked], seed, ReuseLimits { each_item: limit })
       if outcomes[asked - 1] is :unfilled(Unfilled { obstacle: :reuse_limit(_, _), .. }) {

@@ -87,10 +87,11 @@ test "a search for swaps that runs out of steps doesn't blame the limits" {
 }
 
 test "the steps that a search for swaps spends on a dead end aren't there for its next try" {
-  // 15 can have 10 or 20. 5 holds 10 and has no other choice, but 25 can move on to 30.
-  bank = bank_of("5 10 15 20 25 30", by_number)
-  questions = ["5", "25", "15"].map(answer => Question { ..ask(answer, 1, 95, 95), max_steps: 1 })
-  match build_batch(bank, questions, each(0..20), ReuseLimits { each_item: 1 })[2] {
+  // 15 can have 10 or 20. 5 holds 10 and has no other choice, but 25 and 35 can each move up.
+  bank = bank_of("5 10 15 20 25 30 35 40", by_number)
+  questions =
+    ["5", "25", "35", "15"].map(answer => Question { ..ask(answer, 1, 95, 95), max_steps: 1 })
+  match build_batch(bank, questions, each(0..20), ReuseLimits { each_item: 1 })[3] {
     :filled(panel) => expect decoys_in(panel) == "20"
     :unfilled(unfilled) => expect unfilled.obstacle == :out_of_steps(1, none)
   }
@@ -172,4 +173,15 @@ test "a question leaves an earlier panel the spare item that it needs for a swap
   questions = [ask("p70", 2, 70), ask("a10", 2, 60)]
   outcomes = build_batch(bank, questions, each(0..20), ReuseLimits { each_item: 1 })
   expect summarize(outcomes) == ["b40 p71", "a50 c0"]
+}
+
+test "a search for a single swap that runs out of steps doesn't blame the limits" {
+  // "a10" has to have "a50", and only "b30" or "c10" balances that. Each d costs it a step.
+  bank = bank_of("d0 d1 d2 d3 d4 d5 d6 d7 a10 c10 b30 a50 p60 p61", by_number, traits: letters(1))
+  max_steps = each(4..12)
+  questions = [ask("p60", 2, 70), Question { ..ask("a10", 2, 60), margin: 0, max_steps }]
+  match build_batch(bank, questions, each(0..20), ReuseLimits { each_item: 1 })[1] {
+    :filled(panel) => expect decoys_in(panel) == "a50 c10"
+    :unfilled(unfilled) => expect unfilled.obstacle is :out_of_steps(_, _)
+  }
 }
