@@ -185,3 +185,18 @@ test "a search for a single swap that runs out of steps doesn't blame the limits
     :unfilled(unfilled) => expect unfilled.obstacle is :out_of_steps(_, _)
   }
 }
+
+test "a decoy that couldn't be freed for one question may be free for a later one" {
+  // While the first panel has "b60", it can't take "a52", and so it can't give up "a40".
+  bank = bank_of("a30 a40 a50 c51 a52 b60 b70", by_number, ["a52 b60"], letters(1))
+  questions = [ask("a50", 2, 90), ask("a30", 1, 90), ask("b70", 1, 90), ask("a30", 1, 90)]
+  outcomes = build_batch(bank, questions, each(0..20), ReuseLimits { each_item: 1 })
+  expect summarize(outcomes)[0] == "a52 c51" and summarize(outcomes).has("a40")
+}
+
+test "several panels can swap their decoys for one item that has no limit" {
+  bank = bank_of("5 10 15 20 25", by_number)
+  questions = [ask("10", 1, 95, 95), ask("20", 1, 95, 95), ask("15", 2, 90, 90)]
+  reuse = ReuseLimits { by_item: Map.of_pairs([("5", 1), ("25", 1)]) }
+  expect summarize(build_batch(bank, questions, each(0..20), reuse)) == ["15", "15", "25 5"]
+}
