@@ -44,6 +44,9 @@ pub fn Bank.report_confusion(edit self, answer: Str, mistaken: Str) fails Proble
     }
   }
 
+  claim if succeeds { @has_pair(answer, mistaken) }
+  claim if fails { not @has_pair(answer, mistaken) or @has_count_near_limit(1) }
+
   @learn([Tally { answer, decoy: mistaken, picked: 1 }])
 }
 
@@ -69,6 +72,13 @@ pub fn Bank.report_pick(edit self, panel: Panel, choice: Str) fails Problem {
     }
   }
 
+  claim if succeeds { panel.choices.has(choice) }
+  claim if fails {
+    not panel.choices.has(choice)
+      or (any decoy in panel.decoys { not @has_pair(panel.answer, decoy.item) })
+      or @has_count_near_limit(panel.decoys.size)
+  }
+
   if not panel.choices.has(choice) { fail Problem.not_a_choice(choice) }
 
   @learn(panel.decoys.map(decoy => {
@@ -85,6 +95,8 @@ pub fn Bank.history(self) -> List<Tally> {
         and total_passed(result, answer, decoy) == @counts(a, b).passed
     }
   }
+
+  claim every tally in result { @items.has(tally.answer) and @items.has(tally.decoy) }
 
   @confusions.map(((answer, decoy), counts) => Tally {
     answer: @items[answer],
@@ -162,6 +174,15 @@ pub fn Bank.learn(edit self, tallies: [Tally]) fails Problem {
 
 spec fn Bank.has_pair(self, answer: Str, decoy: Str) -> Bool {
   @items.has(answer) and @items.has(decoy) and answer != decoy
+}
+
+// Whether adding this much to some count would take it past 2^56.
+spec fn Bank.has_count_near_limit(self, added: Int) -> Bool {
+  any a, _ in @items {
+    any b, _ in @items {
+      max(@counts(a, b).picked, @counts(a, b).passed) + added > 1 << 56
+    }
+  }
 }
 
 spec fn Bank.has_only_learned(self, before: Bank) -> Bool {
