@@ -7,6 +7,22 @@
 - **What makes the answer "the odd one out" or "the obvious center"?** Here each choice is scored by
   its mean similarity to the other choices. The answer's score can't be below all of the decoys',
   or above them all, by more than a margin that the caller sets.
+  - *Should the default margin be lower than 5?* On 1,500 English words with three decoys, someone
+    who knows nothing and picks the choice that's spelled most like the others is right 56% of the
+    time in the band 60 to 85, and 67% in 35 to 70. Chance is 25%. A margin of 2 makes both 33%, and
+    0 makes them 20% and 24%. Those fill 4% and 8% fewer panels in the first band, and as many in
+    the second.
+  - *Should traits count toward the odd one out?* Here they only count toward the center. With four
+    decoys or more, the answer can share fewer traits with the other choices than any decoy does, as
+    "aa" does among ab, ba, bb and bb.
+- **Should a decoy that fools people leave its band?** Here it does. In the band 60 to 85, two picks
+  of "night" for "light" take it to 88. It's then never shown in that band, so its confusion can't
+  wear off there, and the question may be left with too few decoys. The alternative is to apply the
+  band to the similarity, and let confusions only set the order.
+- **Should earlier panels be rebuilt to make room for a later one?** Here they only swap decoys. In
+  small random batches, about 4% of the questions that get `:reuse_limit` could have been filled by
+  changing several decoys. Trying everything takes exponential time, so in a large batch nearly all
+  of them would get `:out_of_steps` instead.
 - **What does a reuse limit count?** Here it's the panels of one batch in which an item is a decoy.
   Being an answer doesn't count, and equivalent items are counted separately.
 
@@ -22,6 +38,7 @@
 ## Other rules that a user would notice
 - Items are compared exactly, so "Essen" and "essen" are two items. Two that differ only in how an
   accent is encoded are refused as duplicates.
+- How an accent is encoded makes no difference to the measures in `words`.
 - A confusion has a direction: mistaking B for A says nothing about panels whose answer is B.
 - Confusions affect the band and the order in which decoys are tried. The odd one out and the center
   go by the similarity alone.
@@ -31,6 +48,8 @@
   of the answer's total similarity beyond the margin, or if that's in order, in shared traits, with
   one trait as one point.
 - A question that isn't filled uses up nothing, and changes no other panel's decoys.
-- A question takes up to three searches, each with its own `max_steps`: among the items with room,
-  among all of them, and for swaps. If one runs out and the panel isn't filled, the limits are never
-  blamed: the obstacle is `:out_of_steps`, unless the search among all items rules out every panel.
+- `:reuse_limit` lists its items in the order that they'd be tried as decoys.
+- A question takes up to four searches, each with its own `max_steps`: among the items with room,
+  among all of them, for chains of swaps, and for a single swap. The last two are skipped if swaps
+  can't reach enough room. If one runs out and the panel isn't filled, the limits are never blamed:
+  the obstacle is `:out_of_steps`, unless the search among all items rules out every panel.

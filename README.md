@@ -37,8 +37,10 @@ It prints reasons such as `fight: 80% like the answer; same length`, and ends wi
 
 ## The bank
 Items are texts, which may be the ids of pictures or of your own records. The similarity is a named
-`fn(Str, Str) -> Percent`, a whole number from 0 to 100, and is called with the answer first. It can
-carry data of yours, as in `by_meaning(_, _, vectors)`. Sets of equivalents that overlap are merged.
+`fn(Str, Str) -> Percent`, a whole number from 0 to 100. It has to know every pair of items, in
+both orders: the band puts the answer first, but `margin` compares all the choices with each other.
+It can carry data of yours, as in `by_meaning(_, _, vectors)`. Sets of equivalents that overlap are
+merged.
 
 A `Trait { name, value_of }` is something that a learner can see, and two items share it if
 `value_of` gives them the same text. `words` has `length(step)`, `word_count()` and
@@ -58,6 +60,9 @@ a panel's `choices`, which are shuffled. The same arguments always give the same
 | `balances_traits` | true | Some decoy has to share as many traits with the other choices as the answer does, so that the decoys don't point to it between them. |
 | `max_steps` | 50,000 | The most sets of decoys that one search may try. |
 
+Within the margin, the answer can still be the most central choice, and in hard bands it often is.
+If your learners might play on that, lower `margin`. NOTES.md has figures.
+
 `ReuseLimits { each_item, by_item }` says in how many of a batch's panels an item may be a decoy. By
 default there's no limit, and 0 keeps an item from being a decoy at all. Earlier questions come
 first, but their panels swap decoys to make room for later ones.
@@ -69,13 +74,14 @@ first, but their panels swap decoys to make room for later ones.
 | `:giveaway(trait)` | No possible decoy shares this trait with the answer. |
 | `:conflicting_traits` | No one set of decoys matches all the traits. |
 | `:unbalanced(how)` | The answer always stands out: `:obvious_center`, `:odd_one_out` or `:converging_traits`. |
-| `:reuse_limit(items, more)` | It needs an item that's at its limit. Up to 20 of those are listed, and `more` counts the rest. Rebuilding other panels from scratch might still free one, which isn't tried. |
+| `:reuse_limit(items, more)` | It needs an item that's at its limit. Up to 20 of those are listed, and `more` counts the rest. No single swap would help, but changing several decoys might: only chains of swaps are tried, and not all of those. |
 | `:out_of_steps(steps, nearest_miss)` | A search for decoys or for swaps gave up, so a panel may exist. |
 
 A mistake in the input, such as an unknown item, fails the whole call with a `Problem`.
 
 Each question compares its answer with every item. By spelling, 1,000 questions over 20,000 words
-take about 2 seconds.
+take about 2 seconds. A question that the limits stop can cost far more, up to its `max_steps`, so a
+batch that asks for thousands of panels more than they allow can take tens of seconds.
 
 ## Learning
 `bank.report_confusion(answer, mistaken)` records one mistake. `bank.report_pick(panel, choice)` also
@@ -83,8 +89,9 @@ records the decoys that were passed over, so that a confusion can wear off. The 
 
     resemblance = similarity + (100 - similarity) * picked / (3 + picked + passed)
 
-so a decoy that fools people moves into harder bands, and out of easier ones. Within a band, those
-that fool people most are tried first. Save `bank.history()` as JSON, and give it to a new bank's
+so a decoy that fools people moves into harder bands, and out of easier ones. A confusion only wears
+off while its decoy is shown, so give your hardest band a `high` of 100. Within a band, those that
+fool people most are tried first. Save `bank.history()` as JSON, and give it to a new bank's
 `learn`. If items have been dropped since, first leave out the tallies for which `bank.has` is false.
 
 ## What's proved
@@ -104,12 +111,15 @@ These are proved too:
 - Every field of a decoy's reason is true.
 - `:too_few_in_band` has the band's true size. With `:too_many_equivalents`, the band does have
   enough items. With `:giveaway`, no possible decoy shares the trait that it names.
-- An attempt to fill a panel that fails changes no other panel and uses nothing up, and one that
-  succeeds leaves the filled panels filled.
+  `:reuse_limit` lists at most 20 items.
+- An attempt to fill a panel that fails changes no panel's decoys and no item's count of uses, and
+  one that succeeds leaves the filled panels filled.
 - Resemblance follows the formula above, rounded down.
 - `learn`, `report_confusion` and `report_pick` add just what was reported to the tallies, and change
-  nothing else. If they fail, they change nothing at all. `history` lists the tallies exactly.
-- `learn` is refused only for an unknown item, an item confused with itself, or a count past 2^56.
+  nothing else. If they fail, they change nothing at all. `history` names only the bank's items, and
+  its tallies add up to the bank's counts.
+- Those three are refused only for an unknown item, an item confused with itself, a pick that isn't
+  one of the panel's choices, or when the bank has a count that's about to pass 2^56.
 
 promises.stet states the rules for panels, and bank.stet and learning.stet state the rest. The proofs
 cover calls that return, so they don't rule out a panic. They're checked with the similarity and the
@@ -124,9 +134,12 @@ These are tested against a brute-force model on thousands of small cases:
   `:too_many_equivalents`. `:unbalanced` names the imbalance of the panel that came nearest.
 - Where only bands and reuse limits matter, a question gets `:reuse_limit` only if there's no way to
   fill it along with the earlier ones that were filled, however few steps it has.
+- Under any rules, a question doesn't get `:reuse_limit` if changing one decoy of one earlier panel
+  would fill it. Room in items that no question can use makes no difference to a batch.
 - Where only the band matters, the decoys are the items that fool people most.
 
-Examples test that a search which runs out of steps is reported as that, and which reports
-`report_confusion` and `report_pick` accept. They also test the wording of reasons, obstacles and
-problems, saving as JSON, the shuffling, the measures in `words`, and that course-sized batches are
-filled. test/large.stet prints how long those take, and nothing checks that time.
+Examples test that a search which runs out of steps is reported as that. They also test the wording
+of reasons, obstacles and problems, saving as JSON, the shuffling, the measures in `words`, and that
+course-sized batches are filled. test/large.stet prints how long those take, and checks one time:
+that a batch which runs out of room takes at most six times as long as it does with no limits.
+Memory is measured only by hand.

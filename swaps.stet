@@ -34,6 +34,8 @@ fn Batch.swap_once(edit self, at: Size, candidates: [Id], edit steps: Steps) -> 
   for released in candidates {
     if steps.has_run_out { break }
     if not used_up.has(released) or holders[released].is_empty() { continue }
+
+    // These two only save work. Most items wouldn't give the question a panel, even if freed.
     if unmatched.any(column => rules.gives_away(column, [released])) { continue }
     if search.find_around(rules, released, free, edit steps) is none { continue }
 
@@ -85,7 +87,8 @@ fn Batch.make_room(edit self, wanted: [Id], edit steps: Steps) -> Set<Id>? {
     if @find_chain(item, wanted, edit chains, edit steps) is some(end) {
       @apply_chain(end, chains)
     } else {
-      // Freeing any item that the search reached would have freed this one.
+      // Freeing any item that the search reached would have freed this one, unless that took
+      // a second swap in some panel.
       return Set.of([item] + chains.keys().filter(reached => not wanted.has(reached)))
     }
   }
