@@ -1,30 +1,16 @@
 # Notes
 
 ## Open questions about the spec
-- **Do sets of equivalent answers that overlap merge?** Here they do. Given big/large and
-  large/huge, "huge" is never a decoy for "big". That can rule out a fair decoy when a word has two
-  meanings, but the other reading can show a second right answer.
-- **What makes the answer "the odd one out" or "the obvious center"?** Here each choice is scored by
-  its mean similarity to the other choices. The answer's score can't be below all of the decoys',
-  or above them all, by more than a margin that the caller sets.
-  - *Should the default margin be lower than 5?* On 1,500 English words with three decoys, someone
-    who knows nothing and picks the choice that's spelled most like the others is right 56% of the
-    time in the band 60 to 85, and 67% in 35 to 70. Chance is 25%. A margin of 2 makes both 33%, and
-    0 makes them 20% and 24%. Those fill 4% and 8% fewer panels in the first band, and as many in
-    the second.
-  - *Should traits count toward the odd one out?* Here they only count toward the center. With four
-    decoys or more, the answer can share fewer traits with the other choices than any decoy does, as
-    "aa" does among ab, ba, bb and bb.
+- **Should the default margin be lower than 5?** On 1,500 English words with three decoys, someone
+  who knows nothing and picks the choice that's spelled most like the others is right 56% of the
+  time in the band 60 to 85, and 67% in 35 to 70. Chance is 25%.
+- **Should traits count toward the odd one out?** Here they only count toward the center. With four
+  decoys or more, the answer can share fewer traits with the other choices than any decoy does, as
+  "aa" does among ab, ba, bb and bb.
 - **Should a decoy that fools people leave its band?** Here it does. In the band 60 to 85, two picks
   of "night" for "light" take it to 88. It's then never shown in that band, so its confusion can't
   wear off there, and the question may be left with too few decoys. The alternative is to apply the
   band to the similarity, and let confusions only set the order.
-- **Should earlier panels be rebuilt to make room for a later one?** Here they only swap decoys. In
-  small random batches, about 4% of the questions that get `:reuse_limit` could have been filled by
-  changing several decoys. Trying everything takes exponential time, so in a large batch nearly all
-  of them would get `:out_of_steps` instead.
-- **What does a reuse limit count?** Here it's the panels of one batch in which an item is a decoy.
-  Being an answer doesn't count, and equivalent items are counted separately.
 
 ## Rules that must always hold
 1. No decoy means the same as the answer, or as another decoy.
@@ -39,6 +25,10 @@
 - Items are compared exactly, so "Essen" and "essen" are two items. Two that differ only in how an
   accent is encoded are refused as duplicates.
 - How an accent is encoded makes no difference to the measures in `words`.
+- Sets of equivalents that overlap merge. Given big/large and large/huge, "huge" is never a decoy
+  for "big", even if "large" has two meanings.
+- The center and the odd one out go by each choice's mean similarity to the other choices. The
+  answer's can't be above all of the decoys', or below them all, by more than the margin.
 - A confusion has a direction: mistaking B for A says nothing about panels whose answer is B.
 - Confusions affect the band and the order in which decoys are tried. The odd one out and the center
   go by the similarity alone.
@@ -47,6 +37,11 @@
 - `:unbalanced` names the imbalance of the panel that missed by least. A miss is counted in points
   of the answer's total similarity beyond the margin, or if that's in order, in shared traits, with
   one trait as one point.
+- A reuse limit counts the panels of one batch in which an item is a decoy. Being an answer doesn't
+  count, and each item is counted by itself, even if it has equivalents.
+- Earlier panels swap decoys to make room for a later one, and aren't rebuilt. So a question can get
+  `:reuse_limit` where changing several decoys would have filled it.
+- A heavily oversubscribed batch may take as long as README.md says.
 - A question that isn't filled uses up nothing, and changes no other panel's decoys.
 - `:reuse_limit` lists its items in the order that they'd be tried as decoys.
 - A question takes up to four searches, each with its own `max_steps`: among the items with room,
