@@ -45,6 +45,19 @@ test "a lead or a lag of exactly the margin is allowed" {
   }
 }
 
+test "by default, the answer may lead its decoys by 2 and no more" {
+  question = Question { answer: "50", band: Band { low: 0, high: 100 }, decoy_count: 2 }
+  expect decoys_in(build_panel(bank_of("46 50 54", by_number), question, 0)) == "46 54"
+
+  wider = bank_of("44 50 56", by_number)
+  expect build_panel(wider, question, 0) fails Unfilled {
+    obstacle: :unbalanced(:obvious_center),
+    ..,
+  }
+
+  expect decoys_in(build_panel(wider, Question { ..question, margin: 5 }, 0)) == "44 56"
+}
+
 test "the imbalance that's reported is that of the panel that came nearest" {
   // With 60 and 61, the answer's total is 9 too low. With 40 it's 10 too high, and with 45 only 5.
   (items, nearest) =
