@@ -1,9 +1,6 @@
 # Notes
 
 ## Open questions about the spec
-- **Should the default margin be lower than 5?** On 1,500 English words with three decoys, someone
-  who knows nothing and picks the choice that's spelled most like the others is right 56% of the
-  time in the band 60 to 85, and 67% in 35 to 70. Chance is 25%.
 - **Should traits count toward the odd one out?** Here they only count toward the center. With four
   decoys or more, the answer can share fewer traits with the other choices than any decoy does, as
   "aa" does among ab, ba, bb and bb.

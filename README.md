@@ -56,12 +56,13 @@ a panel's `choices`, which are shuffled. The same arguments always give the same
 | `answer` | | The correct item. |
 | `band` | | How much each decoy resembles the answer, with both ends included. Higher is harder. |
 | `decoy_count` | 3 | How many decoys to find. |
-| `margin` | 5 | Each choice has a mean similarity to the others. The answer's can't be more than this above every decoy's (the obvious center), or below (the odd one out). |
+| `margin` | 2 | Each choice has a mean similarity to the others. The answer's can't be more than this above every decoy's (the obvious center), or below (the odd one out). |
 | `balances_traits` | true | Some decoy has to share as many traits with the other choices as the answer does, so that the decoys don't point to it between them. |
 | `max_steps` | 50,000 | The most sets of decoys that one search may try. |
 
-Within the margin, the answer can still be the most central choice, and in hard bands it often is.
-If your learners might play on that, lower `margin`. NOTES.md has figures.
+Within the margin, the answer can still be the most central choice. On English words in hard bands,
+picking the choice most like the others is right about 30% of the time, where chance is 25%. A
+`margin` of 5 fills a few more panels in narrow bands, but makes that 55 to 65%.
 
 `ReuseLimits { each_item, by_item }` says in how many of a batch's panels an item may be a decoy. By
 default there's no limit, and 0 keeps an item from being a decoy at all. Earlier questions come
@@ -137,6 +138,9 @@ These are tested against a brute-force model on thousands of small cases:
 - Under any rules, a question doesn't get `:reuse_limit` if changing one decoy of one earlier panel
   would fill it. Room in items that no question can use makes no difference to a batch.
 - Where only the band matters, the decoys are the items that fool people most.
+
+On invented words, it's tested that picking the choice most like the others, or least, wins at most
+45% of default panels.
 
 Examples test that a search which runs out of steps is reported as that. They also test the wording
 of reasons, obstacles and problems, saving as JSON, the shuffling, the measures in `words`, and that

@@ -15,7 +15,7 @@ pub data Question {
   decoy_count: DecoyCount = 3,
   // How far the answer's mean similarity to the other choices may be above every decoy's, or below.
   // At 100, it may be any distance.
-  margin: Percent = 5,
+  margin: Percent = 2,
   // Whether some decoy has to share as many traits with the other choices as the answer does. If
   // one decoy has the answer's length and another its first letter, they point to it between them.
   balances_traits: Bool = true,

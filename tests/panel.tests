@@ -48,7 +48,7 @@ test "which decoys were chosen says nothing about where the answer is" {
 
 test "a question's defaults are those in README.md" {
   question = Question { answer: "a", band: Band { low: 0, high: 100 } }
-  expect question.decoy_count == 3 and question.margin == 5
+  expect question.decoy_count == 3 and question.margin == 2
   expect question.balances_traits and question.max_steps == 50_000
 }
 
