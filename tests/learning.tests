@@ -1,5 +1,6 @@
-import decoys { Panel, Tally, Unfilled, build_panel }
+import decoys { Band, Panel, Question, Tally, Unfilled, build_panel }
 import json
+import decoys/words
 import ./helpers { all_alike, ask, bank_of, by_number, decoys_in }
 
 test "a confusion brings an item into a harder band, in that direction only" {
@@ -10,6 +11,14 @@ test "a confusion brings an item into a harder band, in that direction only" {
     == "40% like the answer; picked in 1 of 1 showing, so it counts as 55%"
   expect build_panel(bank, ask("10", 1, 0, 54), 0) fails Unfilled { .. }
   expect decoys_in(build_panel(bank, ask("70", 1, 40, 40), 0)) == "10"
+}
+
+test "a decoy that fools people stays in its band" {
+  var bank = bank_of("light night might sight", words.by_spelling)
+  for _ in 0..2 { bank.report_confusion("light", "night") }
+  question = Question { answer: "light", band: Band { low: 60, high: 85 } }
+  decoy = try build_panel(bank, question, 0).decoys.first_where(decoy => decoy.item == "night")
+  expect "{decoy.reason}" == "80% like the answer; picked in 2 of 2 showings, so it counts as 88%"
 }
 
 test "inside the band, the decoys that fool people most come first" {
