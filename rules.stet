@@ -35,6 +35,9 @@ internal spec fn Rules.is_for(self, bank: Bank, question: Question) -> Bool {
 }
 
 internal fn Rules.is_in_band(self, item: Id) -> Bool {
+  // Nothing that the bank learns takes an item out of the band that it started in.
+  claim if @question.band.low <= @bank.similarity(@answer, item) <= @question.band.high { result }
+
   @question.band.low <= @bank.resemblance(@answer, item) <= @question.band.high
 }
 

@@ -1,5 +1,5 @@
 import decoys {
-  Band, Imbalance, Obstacle, Outcome, Panel, Question, ReuseLimits, Unfilled, build_batch,
+  Band, Decoy, Imbalance, Obstacle, Outcome, Panel, Question, ReuseLimits, Unfilled, build_batch,
   build_panel,
 }
 import random
@@ -123,6 +123,30 @@ test "where only the band matters, no item that's left out fools people more tha
     expect decoys.map(decoy => world.pick_rate(answer, number(decoy.item))).sorted()
       == in_band.map(item => world.pick_rate(answer, item)).sorted().last_items(decoys.size)
   }
+}
+
+// Whether the package accepts these decoys, when every other item is banned.
+fn accepts(world: World, question: Question, decoys: [Decoy]) -> Bool {
+  reuse = ReuseLimits { each_item: 0, by_item: Map.of(decoys, decoy => (decoy.item, Size(1))) }
+  build_batch(world.bank(), [question], 0, reuse)[0] is :filled(_)
+}
+
+test "no history rules out a new bank's panel, and no further confusions rule out any" {
+  var compared = 0
+  for seed in 0..2_000 {
+    var rng = random.new(seed)
+    world = random_world(edit rng, 9)
+    question = random_question(edit rng, world, 4)
+    untaught = World { ..world, confusions: [], passes: [] }
+    less_confused = World { ..world, confusions: world.confusions.filter(_ => rng.chance(0.5)) }
+    for before in [untaught, less_confused] {
+      :filled(panel) = build_batch(before.bank(), [question], seed)[0] else continue
+      expect accepts(world, question, panel.decoys)
+      compared += 1
+    }
+  }
+
+  expect compared >= 500
 }
 
 // Whether all these questions can have a panel at once, if each item has this much room.
