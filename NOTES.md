@@ -1,22 +1,25 @@
 # Notes
 
 ## Open questions about the spec
+- **May right picks rule out a panel that only a confusion made fair?** Here they may. The owner
+  asks that nothing learned rule out a panel that was fair before, but also that a decoy leave a
+  band once the confusion that brought it there wears off. Both can't always hold, so rule 8 leaves
+  out that one case. The alternative is to remember each decoy's highest resemblance.
 - **Should traits count toward the odd one out?** Here they only count toward the center. With four
   decoys or more, the answer can share fewer traits with the other choices than any decoy does, as
   "aa" does among ab, ba, bb and bb.
-- **Should a decoy that fools people leave its band?** Here it does. In the band 60 to 85, two picks
-  of "night" for "light" take it to 88. It's then never shown in that band, so its confusion can't
-  wear off there, and the question may be left with too few decoys. The alternative is to apply the
-  band to the similarity, and let confusions only set the order.
 
 ## Rules that must always hold
 1. No decoy means the same as the answer, or as another decoy.
 2. The answer is never the only choice with its value of a declared trait.
-3. Every decoy is as hard as I asked for: its resemblance to the answer is inside the band.
+3. Every decoy is as hard as I asked for: its resemblance to the answer is at least the band's `low`,
+   and its similarity is at most `high`. With `caps_resemblance`, so is its resemblance.
 4. The answer is neither the odd one out nor the obvious center of its panel.
 5. No item is a decoy in more of a batch's panels than its limit allows.
 6. Every question gets a full panel, or the obstacle that really stopped it.
 7. A panel shows the answer and each decoy once, and what it says about a decoy is true.
+8. Unless a question sets `caps_resemblance`, nothing that the bank learns rules out a panel that
+   was fair before it learned anything, and no confusion rules out any panel that was fair.
 
 ## Other rules that a user would notice
 - Items are compared exactly, so "Essen" and "essen" are two items. Two that differ only in how an

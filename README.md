@@ -54,7 +54,8 @@ a panel's `choices`, which are shuffled. The same arguments always give the same
 | A `Question`'s field | Default | What it says |
 |-|-|-|
 | `answer` | | The correct item. |
-| `band` | | How much each decoy resembles the answer, with both ends included. Higher is harder. |
+| `band` | | Each decoy's resemblance to the answer (see Learning) is at least `low`, and its similarity is at most `high`. Higher is harder. |
+| `caps_resemblance` | false | The resemblance has to be at most `high` too. Set it for a graded test, where no decoy should fool people too often. |
 | `decoy_count` | 3 | How many decoys to find. |
 | `margin` | 2 | Each choice has a mean similarity to the others. The answer's can't be more than this above every decoy's (the obvious center), or below (the odd one out). |
 | `balances_traits` | true | Some decoy has to share as many traits with the other choices as the answer does, so that the decoys don't point to it between them. |
@@ -86,21 +87,24 @@ batch that asks for thousands of panels more than they allow can take tens of se
 
 ## Learning
 `bank.report_confusion(answer, mistaken)` records one mistake. `bank.report_pick(panel, choice)` also
-records the decoys that were passed over, so that a confusion can wear off. The band is applied to
+records the decoys that were passed over, so that a confusion can wear off. A band's `low` is applied to
 
     resemblance = similarity + (100 - similarity) * picked / (3 + picked + passed)
 
-so a decoy that fools people moves into harder bands, and out of easier ones. A confusion only wears
-off while its decoy is shown, so give your hardest band a `high` of 100. Within a band, those that
-fool people most are tried first. Save `bank.history()` as JSON, and give it to a new bank's
-`learn`. If items have been dropped since, first leave out the tallies for which `bank.has` is false.
+so a decoy that fools people comes into harder bands, until its confusion wears off. It stays in the
+bands that it began in, except for questions with `caps_resemblance`. A confusion only wears off while
+its decoy is shown, so if all your questions have that, give the hardest a `high` of 100. Within a
+band, those that fool people most are tried first.
+
+Save `bank.history()` as JSON, and give it to a new bank's `learn`. If items have been dropped
+since, first leave out the tallies for which `bank.has` is false.
 
 ## What's proved
 Every set of decoys is checked as it's accepted, on every call, and a search that proposed a bad one
 would panic. It's proved that nothing gets around that check, and that in what's returned:
 - No decoy is equivalent to the answer or to another decoy.
 - For each declared trait, some decoy has the answer's value.
-- A panel has as many decoys as you asked for, each with its resemblance in the band.
+- A panel has as many decoys as you asked for, each in the band, by `caps_resemblance` if it's set.
 - The answer is neither the odd one out nor the obvious center, by `margin` and `balances_traits`.
 - No item is a decoy in more of a batch's panels than its limit.
 
@@ -137,6 +141,8 @@ These are tested against a brute-force model on thousands of small cases:
   fill it along with the earlier ones that were filled, however few steps it has.
 - Under any rules, a question doesn't get `:reuse_limit` if changing one decoy of one earlier panel
   would fill it. Room in items that no question can use makes no difference to a batch.
+- Without `caps_resemblance`, a panel that a new bank gives is still accepted after any history, and
+  any panel is still accepted after more confusions.
 - Where only the band matters, the decoys are the items that fool people most.
 
 On invented words, it's tested that picking the choice most like the others, or least, wins at most

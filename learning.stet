@@ -15,6 +15,10 @@ internal fn Counts.share_of(self, whole: Percent) -> Percent {
   whole * @picked / (prior_showings + @picked + @passed)
 }
 
+internal fn Counts.resemblance(self, similarity: Percent) -> Percent {
+  similarity + @share_of(100 - similarity)
+}
+
 internal fn Bank.counts(self, answer: Id, decoy: Id) -> Counts {
   @confusions.get((answer, decoy)) else Counts {}
 }
@@ -29,8 +33,7 @@ internal fn Bank.resemblance(self, answer: Id, decoy: Id) -> Percent {
   claim result >= @similarity(answer, decoy)
   claim if @counts(answer, decoy).picked == 0 { result == @similarity(answer, decoy) }
 
-  similarity = @similarity(answer, decoy)
-  similarity + @counts(answer, decoy).share_of(100 - similarity)
+  @counts(answer, decoy).resemblance(@similarity(answer, decoy))
 }
 
 // Records that someone gave `mistaken` when `answer` was right, in a panel or anywhere else.

@@ -18,7 +18,8 @@ pub data Decoy { item: Text, reason: Reason }
 pub data Reason is Json {
   // What the bank's similarity says of the answer and this decoy.
   similarity: Percent,
-  // The similarity, raised by the reported confusions. This is what's in the band.
+  // The similarity, raised by the reported confusions. It can be above the band, unless the
+  // question has `caps_resemblance`.
   resemblance: Percent,
   times_picked: Size,
   times_passed: Size,

@@ -135,8 +135,11 @@ spec fn hides_traits(bank: Bank, answer: Int, decoys: [Int]) -> Bool {
 
 internal spec fn is_in_band(bank: Bank, question: Question, answer: Int, decoy: Int) -> Bool {
   are_items(bank, answer, decoy)
+    and known_similarity(bank, answer, decoy) is some(similarity)
     and known_resemblance(bank, answer, decoy) is some(resemblance)
-    and question.band.low <= resemblance <= question.band.high
+    and resemblance >= question.band.low
+    and similarity <= question.band.high
+    and (not question.caps_resemblance or resemblance <= question.band.high)
 }
 
 // Some decoy is about as central as the answer, and some decoy is about as far out.

@@ -4,7 +4,8 @@ import ./bank { Bank, Column, Id, Percent }
 import ./obstacle { Imbalance, Obstacle }
 import ./promises
 
-// How much each decoy has to resemble the answer. Both ends are included, and higher is harder.
+// How hard each decoy has to be: its resemblance to the answer is at least `low`, and its
+// similarity is at most `high`. So confusions can bring an item into a band, and never push it out.
 pub data Band { low: Percent, high: Percent } where low <= high
 
 pub type DecoyCount = Size where it >= 1
@@ -12,6 +13,9 @@ pub type DecoyCount = Size where it >= 1
 pub data Question {
   answer: Text,
   band: Band,
+  // Whether the resemblance has to be at most `high` too, which keeps out a decoy that fools people
+  // too often for a graded test.
+  caps_resemblance: Bool = false,
   decoy_count: DecoyCount = 3,
   // How far the answer's mean similarity to the other choices may be above every decoy's, or below.
   // At 100, it may be any distance.
@@ -35,10 +39,16 @@ internal spec fn Rules.is_for(self, bank: Bank, question: Question) -> Bool {
 }
 
 internal fn Rules.is_in_band(self, item: Id) -> Bool {
-  // Nothing that the bank learns takes an item out of the band that it started in.
-  claim if @question.band.low <= @bank.similarity(@answer, item) <= @question.band.high { result }
+  // Without a cap, nothing that the bank learns takes an item out of the band that it started in.
+  claim if @question.band.low <= @bank.similarity(@answer, item) <= @question.band.high {
+    result or @question.caps_resemblance
+  }
 
-  @question.band.low <= @bank.resemblance(@answer, item) <= @question.band.high
+  // `Bank.resemblance` would work out the similarity again, and that's most of a batch's time.
+  similarity = @bank.similarity(@answer, item)
+  resemblance = @bank.counts(@answer, item).resemblance(similarity)
+  capped = if @question.caps_resemblance { resemblance } else { similarity }
+  @question.band.low <= resemblance and capped <= @question.band.high
 }
 
 // Whether an item could be a decoy, given the right company.

@@ -131,12 +131,12 @@ fn accepts(world: World, question: Question, decoys: [Decoy]) -> Bool {
   build_batch(world.bank(), [question], 0, reuse)[0] is :filled(_)
 }
 
-test "no history rules out a new bank's panel, and no further confusions rule out any" {
+test "without a cap, no history rules out a new bank's panel, and no confusions rule out any" {
   var compared = 0
   for seed in 0..2_000 {
     var rng = random.new(seed)
     world = random_world(edit rng, 9)
-    question = random_question(edit rng, world, 4)
+    question = Question { ..random_question(edit rng, world, 4), caps_resemblance: false }
     untaught = World { ..world, confusions: [], passes: [] }
     less_confused = World { ..world, confusions: world.confusions.filter(_ => rng.chance(0.5)) }
     for before in [untaught, less_confused] {

@@ -53,6 +53,7 @@ pub fn random_question(edit rng: random.Rng, world: World, max_decoys: Size) -> 
     decoy_count: rng.between(1, max_decoys),
     margin: [0, 5, 20, 100][rng.below(4)],
     balances_traits: rng.chance(0.5),
+    caps_resemblance: rng.chance(0.5),
   }
 }
 
@@ -110,7 +111,13 @@ pub fn World.are_equivalent(self, a: Int, b: Int) -> Bool {
 pub fn World.in_band(self, question: Question) -> List<Int> {
   answer = number(question.answer)
   List.filled_by(@size, n => Int(n)).filter(item => {
-    item != answer and question.band.low <= @resemblance(answer, item) <= question.band.high
+    resemblance = @resemblance(answer, item)
+    item != answer
+      and if question.caps_resemblance {
+        question.band.low <= resemblance <= question.band.high
+      } else {
+        question.band.low <= resemblance and @similarities[answer][item] <= question.band.high
+      }
   })
 }
 
