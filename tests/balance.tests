@@ -94,3 +94,18 @@ test "decoys that each have a different part of the answer point to it" {
   square = bank_of("aa ab ba cc bb", all_alike, traits: letters(2))
   expect decoys_in(build_panel(square, question, each(0..20))) == "ab ba bb"
 }
+
+test "decoys that all share more traits with each other leave the answer out" {
+  question = Question { answer: "aa1", band: Band { low: 0, high: 100 }, decoy_count: 4 }
+  huddled = bank_of("aa1 ab2 ba3 bb4 bb5", all_alike, traits: letters(2))
+  expect build_panel(huddled, question, 0) fails Unfilled {
+    obstacle: :unbalanced(:odd_one_out),
+    ..,
+  }
+
+  expect decoys_in(build_panel(huddled, Question { ..question, balances_traits: false }, 0))
+    == "ab2 ba3 bb4 bb5"
+
+  with_twin = bank_of("aa1 ab2 ba3 bb4 bb5 aa6", all_alike, traits: letters(2))
+  expect decoys_in(build_panel(with_twin, question, each(0..100))).starts_with("aa6 ")
+}
