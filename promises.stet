@@ -163,12 +163,15 @@ internal spec fn pull(bank: Bank, choice: Int, choices: [Int]) -> Int {
   })
 }
 
-// Some decoy has as many traits in common with the choices as the answer has.
+// Some decoy has as many traits in common with the choices as the answer has, and some has as few.
 internal spec fn spreads_traits(bank: Bank, answer: Int, decoys: [Int]) -> Bool {
   choices = [answer] + decoys
-  any decoy in decoys {
+  (any decoy in decoys {
     overlap(bank, decoy, choices) >= overlap(bank, answer, choices)
-  }
+  })
+    and any decoy in decoys {
+      overlap(bank, decoy, choices) <= overlap(bank, answer, choices)
+    }
 }
 
 internal spec fn overlap(bank: Bank, choice: Int, choices: [Int]) -> Int {

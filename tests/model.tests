@@ -134,12 +134,15 @@ pub fn World.has_giveaway(self, choices: [Int]) -> Bool {
   @traits.any(values => choices.count(choice => values[choice] == values[choices[0]]) == 1)
 }
 
+// This is less than any real gap.
+const rounding = 0.001
+
 pub fn World.is_tilted(self, question: Question, choices: [Int], imbalance: Imbalance) -> Bool {
-  // The extra is for rounding, and is less than any real gap.
-  @gap(question, choices, imbalance) > 0.001
+  @gap(question, choices, imbalance) > rounding
 }
 
-// How far the answer stands out from every decoy in this way, beyond what the question allows.
+// How far the answer stands out from every decoy in this way, beyond what the question allows. It
+// can be the odd one out in two ways, and the traits only count if its similarity is in order.
 fn World.gap(self, question: Question, choices: [Int], imbalance: Imbalance) -> F64 {
   decoy_count = F64(choices.size - 1)
   means =
@@ -149,16 +152,22 @@ fn World.gap(self, question: Question, choices: [Int], imbalance: Imbalance) -> 
   })
 
   margin = F64(question.margin)
-  gaps = match imbalance {
-    :obvious_center => means[1..].map(mean => (means[0] - mean - margin) * decoy_count)
-    :odd_one_out => means[1..].map(mean => (mean - means[0] - margin) * decoy_count)
-    :converging_traits if question.balances_traits =>
-      shared[1..].map(count => F64(shared[0] - count))
-    :converging_traits => return 0.0
+  by_similarity = match imbalance {
+    :obvious_center => least(means[1..].map(mean => (means[0] - mean - margin) * decoy_count))
+    :odd_one_out => least(means[1..].map(mean => (mean - means[0] - margin) * decoy_count))
+    :converging_traits => 0.0
   }
 
-  gaps.min_by(gap => gap) else panic("there is a decoy")
+  if by_similarity > rounding or not question.balances_traits { return by_similarity }
+
+  match imbalance {
+    :obvious_center => 0.0
+    :odd_one_out => least(shared[1..].map(count => F64(count - shared[0])))
+    :converging_traits => least(shared[1..].map(count => F64(shared[0] - count)))
+  }
 }
+
+fn least(gaps: [F64]) -> F64 { gaps.min_by(gap => gap) else panic("there is a decoy") }
 
 // How the answer stands out of the panels that come nearest to being fair. They may tie.
 pub fn World.nearest_misses(self, question: Question, panels: [List<Int>]) -> List<Imbalance> {
