@@ -5,16 +5,14 @@
   asks that nothing learned rule out a panel that was fair before, but also that a decoy leave a
   band once the confusion that brought it there wears off. Both can't always hold, so rule 8 leaves
   out that one case. The alternative is to remember each decoy's highest resemblance.
-- **Should traits count toward the odd one out?** Here they only count toward the center. With four
-  decoys or more, the answer can share fewer traits with the other choices than any decoy does, as
-  "aa" does among ab, ba, bb and bb.
 
 ## Rules that must always hold
 1. No decoy means the same as the answer, or as another decoy.
 2. The answer is never the only choice with its value of a declared trait.
 3. Every decoy is as hard as I asked for: its resemblance to the answer is at least the band's `low`,
    and its similarity is at most `high`. With `caps_resemblance`, so is its resemblance.
-4. The answer is neither the odd one out nor the obvious center of its panel.
+4. The answer is neither the odd one out nor the obvious center of its panel: by similarity, and,
+   when traits are balanced, by traits.
 5. No item is a decoy in more of a batch's panels than its limit allows.
 6. Every question gets a full panel, or the obstacle that really stopped it.
 7. A panel shows the answer and each decoy once, and what it says about a decoy is true.
@@ -30,8 +28,8 @@
 - The center and the odd one out go by each choice's mean similarity to the other choices. The
   answer's can't be above all of the decoys', or below them all, by more than the margin.
 - A confusion has a direction: mistaking B for A says nothing about panels whose answer is B.
-- Confusions affect the band and the order in which decoys are tried. The odd one out and the center
-  go by the similarity alone.
+- Confusions affect the band and the order in which decoys are tried. They make no difference to
+  the odd one out or the center.
 - Apart from confusions, every item in the band is as good as any other, and the seed picks.
 - When several obstacles apply, the one reported is the first in README.md's table.
 - `:unbalanced` names the imbalance of the panel that missed by least. A miss is counted in points

@@ -58,7 +58,7 @@ a panel's `choices`, which are shuffled. The same arguments always give the same
 | `caps_resemblance` | false | The resemblance has to be at most `high` too. Set it for a graded test, where no decoy should fool people too often. |
 | `decoy_count` | 3 | How many decoys to find. |
 | `margin` | 2 | Each choice has a mean similarity to the others. The answer's can't be more than this above every decoy's (the obvious center), or below (the odd one out). |
-| `balances_traits` | true | Some decoy has to share as many traits with the other choices as the answer does, so that the decoys don't point to it between them. |
+| `balances_traits` | true | Some decoy has to share as many traits with the other choices as the answer does, so that the decoys don't point to it between them. Some decoy also has to share as few, so that it isn't the odd one out. |
 | `max_steps` | 50,000 | The most sets of decoys that one search may try. |
 
 Within the margin, the answer can still be the most central choice. On English words in hard bands,
@@ -75,7 +75,7 @@ first, but their panels swap decoys to make room for later ones.
 | `:too_many_equivalents(distinct, needed)` | Too much of the band means the same as the answer, or as each other. |
 | `:giveaway(trait)` | No possible decoy shares this trait with the answer. |
 | `:conflicting_traits` | No one set of decoys matches all the traits. |
-| `:unbalanced(how)` | The answer always stands out: `:obvious_center`, `:odd_one_out` or `:converging_traits`. |
+| `:unbalanced(how)` | The answer always stands out: `:obvious_center` by similarity, `:converging_traits` by traits, or `:odd_one_out` by either. |
 | `:reuse_limit(items, more)` | It needs an item that's at its limit. Up to 20 of those are listed, and `more` counts the rest. No single swap would help, but changing several decoys might: only chains of swaps are tried, and not all of those. |
 | `:out_of_steps(steps, nearest_miss)` | A search for decoys or for swaps gave up, so a panel may exist. |
 

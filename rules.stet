@@ -20,8 +20,9 @@ pub data Question {
   // How far the answer's mean similarity to the other choices may be above every decoy's, or below.
   // At 100, it may be any distance.
   margin: Percent = 2,
-  // Whether some decoy has to share as many traits with the other choices as the answer does. If
-  // one decoy has the answer's length and another its first letter, they point to it between them.
+  // Whether some decoy has to share as many traits with the other choices as the answer does, and
+  // some decoy as few. If one decoy has the answer's length and another its first letter, they
+  // point to it between them.
   balances_traits: Bool = true,
   // The most sets of decoys that a search may try, since ruling them all out can take years.
   max_steps: Size = 50_000,
@@ -125,9 +126,19 @@ internal fn Rules.tilt(self, decoys: [Id]) -> Tilt? {
   if below > 0 { return Tilt { imbalance: :odd_one_out, excess: below } }
   if not @question.balances_traits { return none }
 
-  most = decoys.map(decoy => @total_shared(decoy, choices)).max() else panic("there is a decoy")
-  lead = @total_shared(@answer, choices) - most
-  if lead > 0 { Tilt { imbalance: :converging_traits, excess: lead } } else { none }
+  own = @total_shared(@answer, choices)
+  shared = decoys.map(decoy => @total_shared(decoy, choices))
+  most = shared.max() else panic("there is a decoy")
+  fewest = shared.min() else panic("there is a decoy")
+  if own > most {
+    return Tilt { imbalance: :converging_traits, excess: own - most }
+  }
+
+  if own < fewest {
+    return Tilt { imbalance: :odd_one_out, excess: fewest - own }
+  }
+
+  none
 }
 
 // This leaves out confusions, since it stands for what someone can see by comparing the choices.

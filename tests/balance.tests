@@ -109,3 +109,17 @@ test "decoys that all share more traits with each other leave the answer out" {
   with_twin = bank_of("aa1 ab2 ba3 bb4 bb5 aa6", all_alike, traits: letters(2))
   expect decoys_in(build_panel(with_twin, question, each(0..100))).starts_with("aa6 ")
 }
+
+// With "aa6" as a decoy, the answer's total is above every other by `lead`.
+fn leaning(a: Str, b: Str, lead: Int) -> Percent {
+  if a == "aa1" and b == "aa6" { 50 + lead } else { 50 }
+}
+
+test "for the nearest miss, each trait that the answer lacks is one point" {
+  // Each letter is declared twice, so without "aa6" the answer is two traits short.
+  (lead, nearest) = each((1, Imbalance.obvious_center), (3, Imbalance.odd_one_out))
+  bank = bank_of("aa1 ab2 ba3 bb4 bb5 aa6", leaning(_, _, lead), traits: letters(2) + letters(2))
+  question = Question { ..within(0, "aa1", 4), balances_traits: true }
+  expect build_batch(bank, [question], each(0..10))[0]
+    == :unfilled(Unfilled { answer: "aa1", obstacle: :unbalanced(nearest) })
+}
