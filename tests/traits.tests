@@ -1,4 +1,4 @@
-import decoys { Question, Unfilled, build_panel }
+import decoys { Band, Question, Unfilled, build_panel }
 import decoys/words
 import ./helpers { all_alike, ask, bank_of, decoys_in, letters }
 
@@ -38,4 +38,15 @@ test "a search that runs out of steps says so, and blames nothing else" {
     obstacle: :out_of_steps(2, none),
     ..,
   }
+}
+
+test "lengths that are only in the same step are called a length range" {
+  question = Question { answer: "light", band: Band { low: 0, high: 100 }, decoy_count: 1 }
+  wide = bank_of("light lightning", words.by_spelling, traits: [words.length(5)])
+  expect "{build_panel(wide, question, 0).decoys[0].reason}"
+    == "55% like the answer; same length range"
+
+  narrow = bank_of("light lightning", words.by_spelling, traits: [words.length(2)])
+  expect build_panel(narrow, question, 0) fails Unfilled(unfilled)
+    and "{unfilled.obstacle}" == "no possible decoy has the answer's length range"
 }
