@@ -1,4 +1,5 @@
-import decoys { Band, Question, Unfilled, build_panel }
+import decoys { Band, Bank, Question, Unfilled, build_batch, build_panel }
+import random
 import decoys/words
 import ./helpers { all_alike, ask, bank_of, decoys_in, letters }
 
@@ -49,4 +50,36 @@ test "lengths that are only in the same step are called a length range" {
   narrow = bank_of("light lightning", words.by_spelling, traits: [words.length(2)])
   expect build_panel(narrow, question, 0) fails Unfilled(unfilled)
     and "{unfilled.obstacle}" == "no possible decoy has the answer's length range"
+}
+
+// Whether "same {name}" is true of two phrases in ASCII.
+fn is_same(name: Str, step: Size, a: Str, b: Str) -> Bool {
+  match name {
+    "length" => a.size == b.size
+    "length range" => (a.size - b.size).abs() < step
+    "word count" => a.words().count() == b.words().count()
+    "capitalization" => (a[0] is 'A'..='Z') == (b[0] is 'A'..='Z')
+    else => panic("this test doesn't know what \"{name}\" means")
+  }
+}
+
+fn random_phrase(edit rng: random.Rng) -> Text {
+  List.filled_by(rng.between(1, 12), _ => "{Char("abAB "[rng.below(5)])}").join("")
+}
+
+test "whatever a reason calls the same is the same, for each trait in words" {
+  step = each(1..=7)
+  traits = [words.length(step), words.word_count(), words.capitalization()]
+  var rng = random.new(step), named = Set<Text>()
+  phrases = Set.of(List.filled_by(200, _ => random_phrase(edit rng))).keys()
+  bank = Bank(phrases, all_alike, traits: traits)
+  for outcome in build_batch(bank, phrases.map(answer => ask(answer, 5)), step) {
+    :filled(panel) = outcome else continue
+    for decoy in panel.decoys {
+      expect decoy.reason.shared_traits.all(name => is_same(name, step, panel.answer, decoy.item))
+      named.extend(decoy.reason.shared_traits)
+    }
+  }
+
+  expect named.size == traits.size
 }
