@@ -5,6 +5,9 @@
   asks that nothing learned rule out a panel that was fair before, but also that a decoy leave a
   band once the confusion that brought it there wears off. Both can't always hold, so rule 8 leaves
   out that one case. The alternative is to remember each decoy's highest resemblance.
+- **Is "same capitalization" true of "NATO" and "Peru"?** Here it is, since that trait is only
+  whether the first character is a capital. If a reader would take it to cover the whole word, the
+  trait needs a narrower name, as "length range" has.
 
 ## Rules that must always hold
 1. No decoy means the same as the answer, or as another decoy.
@@ -15,7 +18,7 @@
    when traits are balanced, by traits.
 5. No item is a decoy in more of a batch's panels than its limit allows.
 6. Every question gets a full panel, or the obstacle that really stopped it.
-7. A panel shows the answer and each decoy once, and what it says about a decoy is true.
+7. A panel shows the answer and each decoy once, and everything that a reason says is true.
 8. Unless a question sets `caps_resemblance`, nothing that the bank learns rules out a panel that
    was fair before it learned anything, and no confusion rules out any panel that was fair.
 

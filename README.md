@@ -44,7 +44,8 @@ merged.
 
 A `Trait { name, value_of }` is something that a learner can see, and two items share it if
 `value_of` gives them the same text. `words` has `length(step)`, `word_count()` and
-`capitalization()`.
+`capitalization()`, which looks only at the first character. With a step above 1, reasons and
+obstacles call the first of those "length range".
 
 ## Asking for panels
 `build_batch(bank, questions, seed, limits)` returns an outcome for each question.
@@ -113,7 +114,8 @@ These are proved too:
   tallies. Items are equivalent if they're in one set or in sets that overlap, and not otherwise.
 - A bank is refused only for a duplicate or unknown item, and a batch only for an unknown one.
 - Each question has one outcome, and a panel's choices are its answer and its decoys, once each.
-- Every field of a decoy's reason is true.
+- Every field of a decoy's reason is true. It names just the traits whose value is the answer's, but
+  no proof says that a trait's name describes it.
 - `:too_few_in_band` has the band's true size. With `:too_many_equivalents`, the band does have
   enough items. With `:giveaway`, no possible decoy shares the trait that it names.
   `:reuse_limit` lists at most 20 items.
@@ -146,7 +148,7 @@ These are tested against a brute-force model on thousands of small cases:
 - Where only the band matters, the decoys are the items that fool people most.
 
 On invented words, it's tested that picking the choice most like the others, or least, wins at most
-45% of default panels.
+45% of default panels, and that what a reason calls the same is so, for each trait in `words`.
 
 Examples test that a search which runs out of steps is reported as that. They also test the wording
 of reasons, obstacles and problems, saving as JSON, the shuffling, the measures in `words`, and that

@@ -48,11 +48,12 @@ fn count_edits<Letter: Equal>(a: [Letter], b: [Letter]) -> Int {
 }
 
 // The number of characters, as a person counts them. Phrases seldom match exactly, so for those
-// pass a larger step. With 5, the lengths 0 to 4 are the same, and so are 5 to 9.
+// pass a larger step. With 5, the lengths 0 to 4 are one "length range", and 5 to 9 are the next.
 pub fn length(step: Size = 1) -> Trait {
   require step >= 1
 
-  Trait { name: "length", value_of: length_in_steps(_, step) }
+  name = if step == 1 { "length" } else { "length range" }
+  Trait { name, value_of: length_in_steps(_, step) }
 }
 
 pub fn word_count() -> Trait { Trait { name: "word count", value_of: count_words } }
