@@ -175,6 +175,13 @@ test "a question leaves an earlier panel the spare item that it needs for a swap
   expect summarize(outcomes) == ["b40 p71", "a50 c0"]
 }
 
+test "a question can share the item that an earlier panel swaps to, if it has room for both" {
+  bank = bank_of("a0 b10 b20 b30 a50 b70", by_number, traits: letters(1))
+  questions = [ask("b30", 2, 60), ask("b10", 2, 70), ask("b30", 3, 60)]
+  reuse = ReuseLimits { each_item: 1, by_item: Map.of_pairs([("a50", 2)]) }
+  expect build_batch(bank, questions, each(0..100), reuse).all(outcome => outcome is :filled(_))
+}
+
 test "a search for a single swap that runs out of steps doesn't blame the limits" {
   // "a10" has to have "a50", and only "b30" or "c10" balances that. Each d costs it a step.
   bank = bank_of("d0 d1 d2 d3 d4 d5 d6 d7 a10 c10 b30 a50 p60 p61", by_number, traits: letters(1))
