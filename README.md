@@ -105,8 +105,10 @@ Every set of decoys is checked as it's accepted, on every call, and a search tha
 would panic. It's proved that nothing gets around that check, and that in what's returned:
 - No decoy is equivalent to the answer or to another decoy.
 - For each declared trait, some decoy has the answer's value.
-- A panel has as many decoys as you asked for, each in the band, by `caps_resemblance` if it's set.
-- The answer is neither the odd one out nor the obvious center, by `margin` and `balances_traits`.
+- A panel has as many decoys as you asked for. Each has a resemblance of at least the band's `low`,
+  and a similarity of at most its `high`. With `caps_resemblance`, its resemblance is at most that too.
+- The answer is neither the odd one out nor the obvious center, by similarity within `margin`, and
+  with `balances_traits`, by shared traits.
 - No item is a decoy in more of a batch's panels than its limit.
 
 These are proved too:
@@ -122,6 +124,9 @@ These are proved too:
 - An attempt to fill a panel that fails changes no panel's decoys and no item's count of uses, and
   one that succeeds leaves the filled panels filled.
 - Resemblance follows the formula above, rounded down.
+- Without `caps_resemblance`, a set of decoys that's fair stays fair whatever the bank learns, until
+  a decoy that had been picked is passed over. Even then, one whose similarity is in the band stays
+  in it. That a search still finds those decoys is only tested.
 - `learn`, `report_confusion` and `report_pick` add just what was reported to the tallies, and change
   nothing else. If they fail, they change nothing at all. `history` names only the bank's items, and
   its tallies add up to the bank's counts.

@@ -188,7 +188,7 @@ spec fn Bank.has_count_near_limit(self, added: Int) -> Bool {
   }
 }
 
-spec fn Bank.has_only_learned(self, before: Bank) -> Bool {
+internal spec fn Bank.has_only_learned(self, before: Bank) -> Bool {
   identical(self, Bank { ..before, confusions: @confusions })
 }
 

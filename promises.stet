@@ -1,6 +1,6 @@
 // What makes a panel fair, in the terms that the claims use. None of this is compiled.
 
-import ./bank { Bank, Percent }
+import ./bank { Bank, Counts, Percent }
 import ./batch { Outcome }
 import ./obstacle { Obstacle, Unfilled }
 import ./panel { Panel, Reason }
@@ -188,3 +188,68 @@ spec fn are_items(bank: Bank, a: Int, b: Int) -> Bool {
 fn known_similarity(bank: Bank, a: Int, b: Int) -> Percent? { bank.similarity(a, b) }
 
 fn known_resemblance(bank: Bank, a: Int, b: Int) -> Percent? { bank.resemblance(a, b) }
+
+// Without a cap, a panel stays fair whatever is learned, unless it has a decoy that had been picked
+// and has since been passed over. That decoy may have been in the band only for its confusions.
+pub proof fn learning_keeps_panels_fair(
+  before: Bank,
+  after: Bank,
+  question: Question,
+  answer: Int,
+  decoys: [Int],
+) {
+  require after.has_only_learned(before) and not question.caps_resemblance
+  require compares_every_pair(before) and compares_every_pair(after)
+  require is_fair(before, question, answer, decoys)
+  require every decoy in decoys {
+    are_items(before, answer, decoy)
+      and wears_nothing_off(before.counts(answer, decoy), after.counts(answer, decoy))
+  }
+
+  claim is_fair(after, question, answer, decoys)
+
+  prove every choice: Int {
+    pull(after, choice, [answer] + decoys) == pull(before, choice, [answer] + decoys)
+  } by {
+    pull_is_unchanged(before, after, choice, [answer] + decoys)
+  }
+
+  prove every decoy in decoys { is_in_band(after, question, answer, decoy) } by {
+    prove is_in_band(before, question, answer, decoy)
+    share_never_falls(
+      before.counts(answer, decoy),
+      after.counts(answer, decoy),
+      100 - (known_similarity(before, answer, decoy) else 0),
+    )
+  }
+}
+
+// Whether the caller's similarity never panics on the bank's items.
+spec fn compares_every_pair(bank: Bank) -> Bool {
+  every a in 0..bank.items.size {
+    every b in 0..bank.items.size {
+      known_similarity(bank, a, b) is not none and known_resemblance(bank, a, b) is not none
+    }
+  }
+}
+
+proof fn pull_is_unchanged(before: Bank, after: Bank, choice: Int, choices: [Int]) {
+  require after.has_only_learned(before)
+  require compares_every_pair(before) and compares_every_pair(after)
+  claim pull(after, choice, choices) == pull(before, choice, choices)
+
+  prove every other in choices {
+    if are_items(before, choice, other) {
+      known_similarity(after, choice, other) == known_similarity(before, choice, other)
+    }
+  }
+}
+
+spec fn wears_nothing_off(before: Counts, after: Counts) -> Bool {
+  before.picked == 0 or (after.picked >= before.picked and after.passed == before.passed)
+}
+
+proof fn share_never_falls(before: Counts, after: Counts, whole: Percent) {
+  require wears_nothing_off(before, after)
+  claim before.share_of(whole) <= after.share_of(whole)
+}
