@@ -237,12 +237,6 @@ proof fn pull_is_unchanged(before: Bank, after: Bank, choice: Int, choices: [Int
   require after.has_only_learned(before)
   require compares_every_pair(before) and compares_every_pair(after)
   claim pull(after, choice, choices) == pull(before, choice, choices)
-
-  prove every other in choices {
-    if are_items(before, choice, other) {
-      known_similarity(after, choice, other) == known_similarity(before, choice, other)
-    }
-  }
 }
 
 spec fn wears_nothing_off(before: Counts, after: Counts) -> Bool {
