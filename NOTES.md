@@ -8,6 +8,9 @@
 - **Is "same capitalization" true of "NATO" and "Peru"?** Here it is, since that trait is only
   whether the first character is a capital. If a reader would take it to cover the whole word, the
   trait needs a narrower name, as "length range" has.
+- **Are minutes acceptable for a heavily oversubscribed batch?** The owner accepted README.md's "tens
+  of seconds". Asking for all of 2,500 English words, with `length()` and a limit of 1, takes 5 s in
+  the band 35 to 70 and 51 s in 50 to 80. With `margin: 5` those take 124 s and 22 s.
 
 ## Rules that must always hold
 1. No decoy means the same as the answer, or as another decoy.
