@@ -44,8 +44,8 @@ merged.
 
 A `Trait { name, value_of }` is something that a learner can see, and two items share it if
 `value_of` gives them the same text. `words` has `length(step)`, `word_count()` and
-`capitalization()`, which looks only at the first character. With a step above 1, reasons and
-obstacles call the first of those "length range".
+`capitalization()`, which looks only at the first character. `length` is named "length range" in
+reasons and obstacles if its step is above 1.
 
 ## Asking for panels
 `build_batch(bank, questions, seed, limits)` returns an outcome for each question.
@@ -126,7 +126,7 @@ These are proved too:
 - Resemblance follows the formula above, rounded down.
 - Without `caps_resemblance`, a set of decoys that's fair stays fair whatever the bank learns, until
   a decoy that had been picked is passed over. Even then, one whose similarity is in the band stays
-  in it. That a search still finds those decoys is only tested.
+  in it. That the package then accepts and finds those decoys is only tested.
 - `learn`, `report_confusion` and `report_pick` add just what was reported to the tallies, and change
   nothing else. If they fail, they change nothing at all. `history` names only the bank's items, and
   its tallies add up to the bank's counts.
