@@ -1,29 +1,31 @@
 # Notes
 
 ## Open questions about the spec
-- **May right picks rule out a panel that only a confusion made fair?** Here they may. The owner
-  asks that nothing learned rule out a panel that was fair before, but also that a decoy leave a
-  band once the confusion that brought it there wears off. Both can't always hold, so rule 8 leaves
-  out that one case. The alternative is to remember each decoy's highest resemblance.
-- **Is "same capitalization" true of "NATO" and "Peru"?** Here it is, since that trait is only
-  whether the first character is a capital. If a reader would take it to cover the whole word, the
-  trait needs a narrower name, as "length range" has.
-- **Are minutes acceptable for a heavily oversubscribed batch?** The owner accepted README.md's "tens
-  of seconds". Asking for all of 2,500 English words, with `length()` and a limit of 1, takes 5 s in
-  the band 35 to 70 and 51 s in 50 to 80. With `margin: 5` those take 124 s and 22 s.
+- **Should a question try its own band again before it's eased?** Here it doesn't. A later question's
+  swaps can make it possible to free an item that stopped an earlier one. That one is then eased by
+  one point, with the `:reuse_limit` from its first try, though its decoys may all be in its own band.
+  A second try would call it not eased, but then a batch with no eased panel could differ from the
+  same batch without `eases_to`, which the owner ruled out.
 
 ## Rules that must always hold
 1. No decoy means the same as the answer, or as another decoy.
 2. The answer is never the only choice with its value of a declared trait.
 3. Every decoy is as hard as I asked for: its resemblance to the answer is at least the band's `low`,
-   and its similarity is at most `high`. With `caps_resemblance`, so is its resemblance.
+   and its similarity is at most `high`. With `caps_resemblance`, so is its resemblance. For an
+   eased panel, `low` is the one that it reports, which is never below `eases_to`.
 4. The answer is neither the odd one out nor the obvious center of its panel: by similarity, and,
    when traits are balanced, by traits.
 5. No item is a decoy in more of a batch's panels than its limit allows.
-6. Every question gets a full panel, or the obstacle that really stopped it.
+6. Every question gets a full panel, or the obstacle that really stopped it in the widest band that
+   it allows.
 7. A panel shows the answer and each decoy once, and everything that a reason says is true.
 8. Unless a question sets `caps_resemblance`, nothing that the bank learns rules out a panel that
    was fair before it learned anything, and no confusion rules out any panel that was fair.
+9. A question is eased no further than it has to be. The obstacle that its panel gives is true of the
+   band one point higher, so only `:reuse_limit` or `:out_of_steps` leaves a harder panel possible.
+10. Easing costs no question its panel or its band. One that's filled when nothing may ease is still
+    filled, in its own band.
+11. An eased panel keeps every rule of a panel, at the `low` that it reports.
 
 ## Other rules that a user would notice
 - Items are compared exactly, so "Essen" and "essen" are two items. Two that differ only in how an
@@ -36,19 +38,28 @@
 - A confusion has a direction: mistaking B for A says nothing about panels whose answer is B.
 - Confusions affect the band and the order in which decoys are tried. They make no difference to
   the odd one out or the center.
-- Apart from confusions, every item in the band is as good as any other, and the seed picks.
+- Right picks may rule out a panel that only a confusion made fair.
+- Apart from confusions, every item in a question's own band is as good as any other, and the seed
+  picks. In an eased band, that goes only for items with the same resemblance.
+- An eased panel that has to swap a decoy tries the others from the highest resemblance down.
+- In an eased band, as in any other, items with room are tried before swaps. So a panel may go
+  without a better decoy that a swap could have freed.
+- An easing's obstacle is the one that the question met at the time. Later swaps don't change it, or
+  the `low` that's reported.
+- A batch in which no question is eased gives the same outcomes as it would without `eases_to`.
 - When several obstacles apply, the one reported is the first in README.md's table.
 - `:unbalanced` names the imbalance of the panel that missed by least. A miss is counted in points
   of the answer's total similarity beyond the margin, or if that's in order, in shared traits, with
   one trait as one point.
 - A reuse limit counts the panels of one batch in which an item is a decoy. Being an answer doesn't
   count, and each item is counted by itself, even if it has equivalents.
-- Earlier panels swap decoys to make room for a later one, and aren't rebuilt. So a question can get
+- Filled panels swap decoys to make room for another, and aren't rebuilt. So a question can get
   `:reuse_limit` where changing several decoys would have filled it.
-- A heavily oversubscribed batch may take as long as README.md says.
+- A heavily oversubscribed batch may take minutes. With no limits, 1,000 questions over 20,000 words
+  take seconds, even if they may ease from 85 to 0.
 - A question that isn't filled uses up nothing, and changes no other panel's decoys.
 - `:reuse_limit` lists its items in the order that they'd be tried as decoys.
-- A question takes up to four searches, each with its own `max_steps`: among the items with room,
-  among all of them, for chains of swaps, and for a single swap. The last two are skipped if swaps
-  can't reach enough room. If one runs out and the panel isn't filled, the limits are never blamed:
-  the obstacle is `:out_of_steps`, unless the search among all items rules out every panel.
+- At each `low`, a question takes up to four searches, each with its own `max_steps`: among the items
+  with room, among all of them, for chains of swaps, and for a single swap. The last two are skipped
+  if swaps can't reach enough room. If one runs out and the panel isn't filled, the limits are never
+  blamed: the obstacle is `:out_of_steps`, unless the search among all items rules out every panel.
