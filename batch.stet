@@ -126,21 +126,33 @@ fn Batch.fill(edit self, at: Size) fails Obstacle {
   }
 
   rules = @plan.rules[at]
-  candidates = @rank(at, search.list_candidates(rules))
+  decoys = @choose(rules, @rank(at, search.list_candidates(rules)))
+  @plan.assign(at, decoys)
+  @dead_ends.clear()
+}
+
+// Returns fair decoys that all have room, and prefers those that come early in `candidates`. Other
+// panels may have swapped decoys to make that room.
+fn Batch.choose(edit self, rules: Rules, candidates: [Id]) -> List<Id> fails Obstacle {
+  proved require rules.has_candidates(candidates)
+  claim @plan.has_terms_of(old @plan) and @plan.keeps_panels_of(old @plan)
+  claim if fails { identical(@plan, old @plan) }
+  claim if fails Obstacle(obstacle) { rules.has_true_facts(obstacle) }
+
   free = candidates.filter(item => @plan.has_room(item))
   used_up = candidates.filter(item => not @plan.has_room(item))
   prove every item in candidates { free.has(item) or used_up.has(item) }
   prove rules.has_candidates(free + used_up)
   prove if used_up.is_empty() { rules.has_candidates(free) }
 
-  decoys = search.find_with_all_steps(rules, free) catch obstacle {
+  search.find_with_all_steps(rules, free) catch obstacle {
     if used_up.is_empty() { fail obstacle }
 
     // If this fails too, then the limits aren't what's in the way.
     _ = search.find_with_all_steps(rules, free + used_up)
 
     var steps = Steps { limit: rules.question.max_steps }
-    @rearrange(at, free + used_up, edit steps) else {
+    @rearrange(rules, free + used_up, edit steps) else {
       // A search that was cut short hasn't shown that the limits are to blame.
       if obstacle is :out_of_steps(_, _) { fail obstacle }
       if steps.has_run_out { fail Obstacle.out_of_steps(rules.question.max_steps, none) }
@@ -149,7 +161,4 @@ fn Batch.fill(edit self, at: Size) fails Obstacle {
       fail Obstacle.reuse_limit(listed, used_up.size - listed.size)
     }
   }
-
-  @plan.assign(at, decoys)
-  @dead_ends.clear()
 }

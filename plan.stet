@@ -22,7 +22,7 @@ internal type Plan {
   claim @decoys.size == @rules.size and @uses.size == @limits.size
   claim every at, rules in @rules {
     @decoys[at].is_empty()
-      or promises.is_fair(rules.bank, rules.question, rules.answer, @decoys[at])
+      or promises.is_fair(rules.bank, rules.question, rules.low, rules.answer, @decoys[at])
   }
 
   claim every item: Int {

@@ -1,4 +1,5 @@
 // What makes a panel fair, in the terms that the claims use. None of this is compiled.
+// Where a function takes a `low`, that stands in for the one in the question's band.
 
 import ./bank { Bank, Counts, Percent }
 import ./batch { Outcome }
@@ -19,7 +20,13 @@ internal spec fn answers_fairly(bank: Bank, questions: [Question], outcomes: [Ou
 
 internal spec fn is_true_refusal(bank: Bank, question: Question, unfilled: Unfilled) -> Bool {
   unfilled.answer == question.answer
-    and has_true_facts(bank, question, bank.position(unfilled.answer), unfilled.obstacle)
+    and has_true_facts(
+      bank,
+      question,
+      question.band.low,
+      bank.position(unfilled.answer),
+      unfilled.obstacle,
+    )
 }
 
 // Whether what an obstacle says about the band and the traits is true. That a search has ruled out
@@ -27,17 +34,18 @@ internal spec fn is_true_refusal(bank: Bank, question: Question, unfilled: Unfil
 internal spec fn has_true_facts(
   bank: Bank,
   question: Question,
+  low: Int,
   answer: Int,
   obstacle: Obstacle,
 ) -> Bool {
   match obstacle {
     :too_few_in_band(found, needed) =>
-      found == band_size(bank, question, answer) and found < needed == question.decoy_count
+      found == band_size(bank, question, low, answer) and found < needed == question.decoy_count
     :too_many_equivalents(distinct, needed) =>
-      distinct < needed == question.decoy_count and needed <= band_size(bank, question, answer)
+      distinct < needed == question.decoy_count and needed <= band_size(bank, question, low, answer)
     :giveaway(name) => any column in bank.traits {
       column.name == name and every item in 0..bank.items.size {
-        not could_be_decoy(bank, question, answer, item)
+        not could_be_decoy(bank, question, low, answer, item)
           or column.values.get(item) != column.values.get(answer)
       }
     }
@@ -48,13 +56,19 @@ internal spec fn has_true_facts(
   }
 }
 
-internal spec fn band_size(bank: Bank, question: Question, answer: Int) -> Int {
+internal spec fn band_size(bank: Bank, question: Question, low: Int, answer: Int) -> Int {
   range_list(0, bank.items.size)
-    .count(item => item != answer and is_in_band(bank, question, answer, item))
+    .count(item => item != answer and is_in_band(bank, question, low, answer, item))
 }
 
-internal spec fn could_be_decoy(bank: Bank, question: Question, answer: Int, item: Int) -> Bool {
-  not bank.has_same_meaning(answer, item) and is_in_band(bank, question, answer, item)
+internal spec fn could_be_decoy(
+  bank: Bank,
+  question: Question,
+  low: Int,
+  answer: Int,
+  item: Int,
+) -> Bool {
+  not bank.has_same_meaning(answer, item) and is_in_band(bank, question, low, answer, item)
 }
 
 internal spec fn names_only_items(bank: Bank, questions: [Question], reuse: ReuseLimits) -> Bool {
@@ -82,7 +96,13 @@ internal spec fn is_fair_panel(bank: Bank, question: Question, panel: Panel) -> 
   panel.answer == question.answer
     and shows_each_once(panel)
     and gives_true_reasons(bank, panel)
-    and is_fair(bank, question, bank.position(panel.answer), positions(bank, panel))
+    and is_fair(
+      bank,
+      question,
+      question.band.low,
+      bank.position(panel.answer),
+      positions(bank, panel),
+    )
 }
 
 internal spec fn shows_each_once(panel: Panel) -> Bool {
@@ -109,14 +129,20 @@ internal spec fn positions(bank: Bank, panel: Panel) -> [Int] {
   panel.decoys.map(decoy => bank.position(decoy.item))
 }
 
-internal spec fn is_fair(bank: Bank, question: Question, answer: Int, decoys: [Int]) -> Bool {
+internal spec fn is_fair(
+  bank: Bank,
+  question: Question,
+  low: Int,
+  answer: Int,
+  decoys: [Int],
+) -> Bool {
   opaque
 
   decoys.size == question.decoy_count
     and (every decoy in decoys { not bank.has_same_meaning(answer, decoy) })
     and all_differ(bank, decoys)
     and hides_traits(bank, answer, decoys)
-    and (every decoy in decoys { is_in_band(bank, question, answer, decoy) })
+    and (every decoy in decoys { is_in_band(bank, question, low, answer, decoy) })
     and is_balanced(bank, question, answer, decoys)
     and (not question.balances_traits or spreads_traits(bank, answer, decoys))
 }
@@ -133,11 +159,17 @@ spec fn hides_traits(bank: Bank, answer: Int, decoys: [Int]) -> Bool {
   }
 }
 
-internal spec fn is_in_band(bank: Bank, question: Question, answer: Int, decoy: Int) -> Bool {
+internal spec fn is_in_band(
+  bank: Bank,
+  question: Question,
+  low: Int,
+  answer: Int,
+  decoy: Int,
+) -> Bool {
   are_items(bank, answer, decoy)
     and known_similarity(bank, answer, decoy) is some(similarity)
     and known_resemblance(bank, answer, decoy) is some(resemblance)
-    and resemblance >= question.band.low
+    and resemblance >= low
     and similarity <= question.band.high
     and (not question.caps_resemblance or resemblance <= question.band.high)
 }
@@ -195,18 +227,19 @@ pub proof fn learning_keeps_panels_fair(
   before: Bank,
   after: Bank,
   question: Question,
+  low: Int,
   answer: Int,
   decoys: [Int],
 ) {
   require after.has_only_learned(before) and not question.caps_resemblance
   require compares_every_pair(before) and compares_every_pair(after)
-  require is_fair(before, question, answer, decoys)
+  require is_fair(before, question, low, answer, decoys)
   require every decoy in decoys {
     are_items(before, answer, decoy)
       and wears_nothing_off(before.counts(answer, decoy), after.counts(answer, decoy))
   }
 
-  claim is_fair(after, question, answer, decoys)
+  claim is_fair(after, question, low, answer, decoys)
 
   prove every choice: Int {
     pull(after, choice, [answer] + decoys) == pull(before, choice, [answer] + decoys)
@@ -214,8 +247,8 @@ pub proof fn learning_keeps_panels_fair(
     pull_is_unchanged(before, after, choice, [answer] + decoys)
   }
 
-  prove every decoy in decoys { is_in_band(after, question, answer, decoy) } by {
-    prove is_in_band(before, question, answer, decoy)
+  prove every decoy in decoys { is_in_band(after, question, low, answer, decoy) } by {
+    prove is_in_band(before, question, low, answer, decoy)
     share_never_falls(
       before.counts(answer, decoy),
       after.counts(answer, decoy),

@@ -28,20 +28,24 @@ pub data Question {
   max_steps: Size = 50_000,
 }
 
-// One question's rules, with its answer looked up in the bank.
-internal data Rules { bank: read Bank, question: read Question, answer: Id }
+// One question's rules, with its answer looked up in the bank. `low` is the bottom of the band that
+// they allow.
+internal data Rules { bank: read Bank, question: read Question, low: Percent, answer: Id }
 
 internal fn Rules.new(bank: Bank, question: Question) -> Rules {
-  Rules { bank, question, answer: bank.id_of(question.answer) }
+  Rules { bank, question, low: question.band.low, answer: bank.id_of(question.answer) }
 }
 
 internal spec fn Rules.is_for(self, bank: Bank, question: Question) -> Bool {
-  identical(@bank, bank) and @question == question and bank.items.get(@answer) == question.answer
+  identical(@bank, bank)
+    and @question == question
+    and bank.items.get(@answer) == question.answer
+    and @low == question.band.low
 }
 
 internal fn Rules.is_in_band(self, item: Id) -> Bool {
   // Without a cap, nothing that the bank learns takes an item out of the band that it started in.
-  claim if @question.band.low <= @bank.similarity(@answer, item) <= @question.band.high {
+  claim if @low <= @bank.similarity(@answer, item) <= @question.band.high {
     result or @question.caps_resemblance
   }
 
@@ -49,7 +53,7 @@ internal fn Rules.is_in_band(self, item: Id) -> Bool {
   similarity = @bank.similarity(@answer, item)
   resemblance = @bank.counts(@answer, item).resemblance(similarity)
   capped = if @question.caps_resemblance { resemblance } else { similarity }
-  @question.band.low <= resemblance and capped <= @question.band.high
+  @low <= resemblance and capped <= @question.band.high
 }
 
 // Whether an item could be a decoy, given the right company.
@@ -61,15 +65,16 @@ internal fn Rules.is_candidate(self, item: Id) -> Bool {
 internal fn Rules.count_equivalents_in_band(self) -> Size {
   spec all = range_list(0, @bank.items.size)
 
-  claim result + all.count(item => promises.could_be_decoy(@bank, @question, @answer, item))
-    == promises.band_size(@bank, @question, @answer)
+  claim result + all.count(item => promises.could_be_decoy(@bank, @question, @low, @answer, item))
+    == promises.band_size(@bank, @question, @low, @answer)
 
   var count: Size = 0
   for item in 0..@bank.items.size {
     invariant count + range_list(0, item)
-        .count(other => promises.could_be_decoy(@bank, @question, @answer, other))
-      == range_list(0, item)
-        .count(other => other != @answer and promises.is_in_band(@bank, @question, @answer, other))
+        .count(other => promises.could_be_decoy(@bank, @question, @low, @answer, other))
+      == range_list(0, item).count(
+        other => other != @answer and promises.is_in_band(@bank, @question, @low, @answer, other)
+      )
 
     if item != @answer and @bank.are_equivalent(@answer, item) and @is_in_band(item) { count += 1 }
   }
@@ -79,7 +84,7 @@ internal fn Rules.count_equivalents_in_band(self) -> Size {
 
 // This has the last word on every panel, whatever proposed it.
 internal fn Rules.is_fair(self, decoys: [Id]) -> Bool {
-  claim if result { promises.is_fair(@bank, @question, @answer, decoys) }
+  claim if result { promises.is_fair(@bank, @question, @low, @answer, decoys) }
 
   decoys.size == @question.decoy_count
     and decoys.all(decoy => @is_candidate(decoy))
@@ -158,12 +163,13 @@ fn Rules.total_shared(self, choice: Id, choices: [Id]) -> Int {
 // Whether these are all the items that could be decoys.
 internal spec fn Rules.has_candidates(self, candidates: [Id]) -> Bool {
   all = range_list(0, @bank.items.size)
-  candidates.size == all.count(item => promises.could_be_decoy(@bank, @question, @answer, item))
+  candidates.size
+      == all.count(item => promises.could_be_decoy(@bank, @question, @low, @answer, item))
     and every item in 0..@bank.items.size {
-      if promises.could_be_decoy(@bank, @question, @answer, item) { candidates.has(item) }
+      if promises.could_be_decoy(@bank, @question, @low, @answer, item) { candidates.has(item) }
     }
 }
 
 internal spec fn Rules.has_true_facts(self, obstacle: Obstacle) -> Bool {
-  promises.has_true_facts(@bank, @question, @answer, obstacle)
+  promises.has_true_facts(@bank, @question, @low, @answer, obstacle)
 }

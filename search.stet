@@ -12,8 +12,9 @@ internal fn list_candidates(rules: Rules) -> List<Id> {
 
   var candidates = List<Id>()
   for item in 0..rules.bank.items.size {
-    invariant candidates == range_list(0, item)
-      .filter(other => promises.could_be_decoy(rules.bank, rules.question, rules.answer, other))
+    invariant candidates == range_list(0, item).filter(
+      other => promises.could_be_decoy(rules.bank, rules.question, rules.low, rules.answer, other)
+    )
 
     if rules.is_candidate(item) { candidates.push(item) }
   }

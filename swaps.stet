@@ -6,27 +6,26 @@ part of batch
 // The panel of question `at` gives up `released`.
 data Swap { at: Size, released: Id }
 
-// Returns decoys for question `at` that all have room, or none if its steps find no way to free
+// Returns decoys for these rules that all have room, or none if its steps find no way to free
 // enough, and then it changes nothing. Filled panels stay filled either way.
-fn Batch.rearrange(edit self, at: Size, candidates: [Id], edit steps: Steps) -> List<Id>? {
+fn Batch.rearrange(edit self, rules: Rules, candidates: [Id], edit steps: Steps) -> List<Id>? {
   claim @plan.has_terms_of(old @plan) and @plan.keeps_panels_of(old @plan)
   claim if result is none { identical(@plan, old @plan) }
 
-  if not @may_make_room(candidates, @plan.rules[at].question.decoy_count) { return none }
-  if @swap_in_chains(at, candidates, edit steps) is some(decoys) { return decoys }
+  if not @may_make_room(candidates, rules.question.decoy_count) { return none }
+  if @swap_in_chains(rules, candidates, edit steps) is some(decoys) { return decoys }
 
   var own_steps = Steps { limit: steps.limit }
-  decoys = @swap_once(at, candidates, edit own_steps)
+  decoys = @swap_once(rules, candidates, edit own_steps)
   if own_steps.has_run_out { steps.has_run_out = true }
   decoys
 }
 
 // Tries every way to make room with a single swap.
-fn Batch.swap_once(edit self, at: Size, candidates: [Id], edit steps: Steps) -> List<Id>? {
+fn Batch.swap_once(edit self, rules: Rules, candidates: [Id], edit steps: Steps) -> List<Id>? {
   claim @plan.has_terms_of(old @plan) and @plan.keeps_panels_of(old @plan)
   claim if result is none { identical(@plan, old @plan) }
 
-  rules = @plan.rules[at]
   holders = @plan.holders()
   used_up = @plan.used_up()
   free = candidates.filter(item => not used_up.has(item))
@@ -58,11 +57,10 @@ fn Batch.swap_once(edit self, at: Size, candidates: [Id], edit steps: Steps) -> 
 
 // This gives up for good on items that are stuck alongside the ones that it wanted. That loses
 // nothing if any item is as good as another, but the panel may have needed just those.
-fn Batch.swap_in_chains(edit self, at: Size, candidates: [Id], edit steps: Steps) -> List<Id>? {
+fn Batch.swap_in_chains(edit self, rules: Rules, candidates: [Id], edit steps: Steps) -> List<Id>? {
   claim @plan.has_terms_of(old @plan) and @plan.keeps_panels_of(old @plan)
   claim if result is none { identical(@plan, old @plan) }
 
-  rules = @plan.rules[at]
   var open = candidates.filter(item => @plan.limits[item] != 0)
   loop {
     decreases open.size
