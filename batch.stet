@@ -1,12 +1,12 @@
-// Fills a batch's panels, in the order of its questions.
+// Fills a batch's panels, in the order of its questions, and then eases those that are left.
 
-part reach, swaps
+part easing, reach, swaps
 
 import bitset { BitSet }
 import random
-import ./bank { Bank, Id }
+import ./bank { Bank, Id, Percent }
 import ./obstacle { Obstacle, Unfilled }
-import ./panel { Panel }
+import ./panel { Easing, Panel }
 import ./plan { Plan, ReuseLimits }
 import ./promises
 import ./rules { Question, Rules }
@@ -39,6 +39,7 @@ internal fn build(
     batch.fill(at) catch obstacle { obstacles[at] = obstacle }
   }
 
+  easings = batch.ease_unfilled(edit obstacles)
   var outcomes = List<Outcome>()
   for at, question in questions {
     invariant promises.answers_fairly(bank, questions[..at], outcomes)
@@ -48,9 +49,13 @@ internal fn build(
     }
 
     outcome = if batch.plan.decoys[at].is_empty() {
-      Outcome.unfilled(Unfilled { answer: question.answer, obstacle: obstacles[at] })
+      Outcome.unfilled(Unfilled {
+        answer: question.answer,
+        obstacle: obstacles[at],
+        eased_to: question.easing_floor(),
+      })
     } else {
-      Outcome.filled(batch.lay_out(at))
+      Outcome.filled(batch.lay_out(at, easings.get(at)))
     }
 
     prove if outcome is :filled(filled) { promises.is_fair_panel(bank, question, filled) }
@@ -112,9 +117,9 @@ fn Batch.other_candidates(edit self, at: Size, excluded: BitSet) -> List<Id> {
   others.list()
 }
 
-fn Batch.lay_out(self, at: Size) -> Panel {
+fn Batch.lay_out(self, at: Size, take easing: Easing?) -> Panel {
   var rng = @rng(at, :laying_out)
-  panel.lay_out(@plan.rules[at], @plan.decoys[at], edit rng)
+  panel.lay_out(@plan.rules[at], @plan.decoys[at], easing, edit rng)
 }
 
 fn Batch.fill(edit self, at: Size) fails Obstacle {
@@ -127,6 +132,10 @@ fn Batch.fill(edit self, at: Size) fails Obstacle {
 
   rules = @plan.rules[at]
   decoys = @choose(rules, @rank(at, search.list_candidates(rules)))
+  @settle(at, decoys)
+}
+
+fn Batch.settle(edit self, at: Size, take decoys: List<Id>) {
   @plan.assign(at, decoys)
   @dead_ends.clear()
 }

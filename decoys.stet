@@ -23,13 +23,15 @@ pub type ReuseLimits = plan.ReuseLimits
 pub type Outcome = batch.Outcome
 pub type Panel = panel.Panel
 pub type Decoy = panel.Decoy
+pub type Easing = panel.Easing
 pub type Reason = panel.Reason
 pub type Obstacle = obstacle.Obstacle
 pub type Imbalance = obstacle.Imbalance
 pub type Unfilled = obstacle.Unfilled
 
 // Returns an outcome for each question, in order. If the limits can't cover them all, the earlier
-// questions come first. The same arguments always give the same outcomes.
+// questions come first, but none is eased until all have been tried in their own bands. The same
+// arguments always give the same outcomes.
 pub fn build_batch(
   bank: Bank,
   questions: [Question],

@@ -1,5 +1,8 @@
 // Why a panel couldn't be filled.
 
+import json { Json }
+import ./bank { Percent }
+
 pub type Obstacle =
   // Fewer items are in the band than there are decoys to find.
   | too_few_in_band(found: Size, needed: Size)
@@ -25,6 +28,8 @@ pub table Imbalance | description: Str {
   converging_traits | "the decoys' traits point to the answer"
 }
 
+pub Obstacle is Json
+
 pub Obstacle is Shown {
   fn text(self) -> Text {
     match self {
@@ -49,8 +54,17 @@ fn first_few(items: [Text], more: Size) -> Text {
   if hidden == 0 { shown.join(", ") } else { "{shown.join(", ")} or {hidden} more" }
 }
 
-pub data Unfilled { answer: Text, obstacle: Obstacle }
+pub data Unfilled {
+  answer: Text,
+  // If the question was eased, this is the obstacle in its widest band.
+  obstacle: Obstacle,
+  // The `low` of that band, or none if the question wasn't eased.
+  eased_to: Percent? = none,
+}
 
 pub Unfilled is Shown {
-  fn text(self) -> Text { "no panel for \"{@answer}\": {@obstacle}" }
+  fn text(self) -> Text {
+    easing = if @eased_to is some(low) { ", even eased to {low}" } else { "" }
+    "no panel for \"{@answer}\"{easing}: {@obstacle}"
+  }
 }

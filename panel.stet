@@ -3,6 +3,7 @@
 import json { Json }
 import random
 import ./bank { Id, Percent }
+import ./obstacle { Obstacle }
 import ./promises
 import ./rules { Rules }
 
@@ -11,6 +12,22 @@ pub data Panel is Json {
   // The answer and the decoys, in a random order. This is the only field to show a learner.
   choices: List<Text>,
   decoys: List<Decoy>,
+  // This is none if the panel was filled in its question's own band.
+  easing: Easing? = none,
+}
+
+// How far a band's `low` came down to fill a panel.
+pub data Easing is Json {
+  asked_low: Percent,
+  used_low: Percent,
+  // What stopped the panel one point above `used_low`.
+  obstacle: Obstacle,
+}
+
+pub Easing is Shown {
+  fn text(self) -> Text {
+    "eased from {@asked_low} to {@used_low}; at {@used_low + 1}, {@obstacle}"
+  }
 }
 
 pub data Decoy { item: Text, reason: Reason }
@@ -40,17 +57,22 @@ pub Reason is Shown {
   }
 }
 
-internal fn lay_out(rules: Rules, decoys: [Id], edit rng: random.Rng) -> Panel {
+internal fn lay_out(
+  rules: Rules,
+  decoys: [Id],
+  take easing: Easing?,
+  edit rng: random.Rng,
+) -> Panel {
   claim result.answer == rules.bank.items[rules.answer] and promises.shows_each_once(result)
   claim promises.positions(rules.bank, result) == decoys
-  claim promises.gives_true_reasons(rules.bank, result)
+  claim promises.gives_true_reasons(rules.bank, result) and result.easing == old easing
 
   answer = rules.bank.items[rules.answer]
   described = decoys.map(decoy => describe(rules, decoy))
   var choices = described.map(decoy => decoy.item)
   choices.push(answer)
   rng.shuffle(edit choices)
-  Panel { answer, choices, decoys: described }
+  Panel { answer, choices, decoys: described, easing }
 }
 
 fn describe(rules: Rules, decoy: Id) -> Decoy {

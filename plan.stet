@@ -1,7 +1,7 @@
 // The decoys that a batch's panels have so far, and how often each item has been used.
 
 import bitset { BitSet }
-import ./bank { Bank, Id }
+import ./bank { Bank, Id, Percent }
 import ./promises
 import ./rules { Rules }
 
@@ -92,6 +92,13 @@ internal fn Plan.swapped(self, at: Size, released: Id, taken: Id) -> List<Id> {
 // Whether a question's panel would still be fair with one decoy replaced. This ignores the limits.
 internal fn Plan.can_swap(self, at: Size, released: Id, taken: Id) -> Bool {
   @rules[at].is_fair(@swapped(at, released, taken))
+}
+
+// A filled panel keeps the band that it was filled in, so this is only for one that's still empty.
+internal fn Plan.lower_band(edit self, at: Size, low: Percent) {
+  require @decoys[at].is_empty()
+
+  @rules[at] = @rules[at].at_low(low)
 }
 
 // Sets a question's decoys. Every decoy comes in through here, so a search needn't be trusted.

@@ -4,7 +4,7 @@
 import ./bank { Bank, Counts, Percent }
 import ./batch { Outcome }
 import ./obstacle { Obstacle, Unfilled }
-import ./panel { Panel, Reason }
+import ./panel { Easing, Panel, Reason }
 import ./plan { ReuseLimits }
 import ./rules { Question }
 
@@ -18,15 +18,28 @@ internal spec fn answers_fairly(bank: Bank, questions: [Question], outcomes: [Ou
   }
 }
 
+// A question is refused only in the widest band that it allows.
 internal spec fn is_true_refusal(bank: Bank, question: Question, unfilled: Unfilled) -> Bool {
+  low = lowest_low(question)
   unfilled.answer == question.answer
-    and has_true_facts(
-      bank,
-      question,
-      question.band.low,
-      bank.position(unfilled.answer),
-      unfilled.obstacle,
-    )
+    and (if low < question.band.low { unfilled.eased_to == low } else { unfilled.eased_to is none })
+    and has_true_facts(bank, question, low, bank.position(unfilled.answer), unfilled.obstacle)
+}
+
+internal spec fn lowest_low(question: Question) -> Int {
+  min(question.band.low, question.eases_to else question.band.low)
+}
+
+// An easing stays within what the question allows, and its obstacle is true one point higher.
+internal spec fn is_true_easing(
+  bank: Bank,
+  question: Question,
+  answer: Int,
+  easing: Easing,
+) -> Bool {
+  easing.asked_low == question.band.low
+    and lowest_low(question) <= easing.used_low < question.band.low
+    and has_true_facts(bank, question, easing.used_low + 1, answer, easing.obstacle)
 }
 
 // Whether what an obstacle says about the band and the traits is true. That a search has ruled out
@@ -93,16 +106,22 @@ internal spec fn has_decoy(outcome: Outcome, item: Str) -> Bool {
 }
 
 internal spec fn is_fair_panel(bank: Bank, question: Question, panel: Panel) -> Bool {
+  answer = bank.position(panel.answer)
   panel.answer == question.answer
     and shows_each_once(panel)
     and gives_true_reasons(bank, panel)
     and is_fair(
       bank,
       question,
-      question.band.low,
-      bank.position(panel.answer),
+      reported_low(question, panel.easing),
+      answer,
       positions(bank, panel),
     )
+    and if panel.easing is some(easing) { is_true_easing(bank, question, answer, easing) }
+}
+
+internal spec fn reported_low(question: Question, easing: Easing?) -> Int {
+  easing?.used_low else question.band.low
 }
 
 internal spec fn shows_each_once(panel: Panel) -> Bool {

@@ -13,6 +13,9 @@ pub type DecoyCount = Size where it >= 1
 pub data Question {
   answer: Text,
   band: Band,
+  // If the question can't be filled in its band, `low` comes down until it can be, but not below
+  // this. If this is none, or isn't below `low`, the question isn't eased.
+  eases_to: Percent? = none,
   // Whether the resemblance has to be at most `high` too, which keeps out a decoy that fools people
   // too often for a graded test.
   caps_resemblance: Bool = false,
@@ -28,19 +31,26 @@ pub data Question {
   max_steps: Size = 50_000,
 }
 
+// The lowest that `low` may be eased to, or none if it may not come down at all.
+internal fn Question.easing_floor(self) -> Percent? {
+  floor = try @eases_to
+  if floor < @band.low { floor } else { none }
+}
+
 // One question's rules, with its answer looked up in the bank. `low` is the bottom of the band that
-// they allow.
+// they allow, which is below the question's own if they're eased.
 internal data Rules { bank: read Bank, question: read Question, low: Percent, answer: Id }
 
 internal fn Rules.new(bank: Bank, question: Question) -> Rules {
   Rules { bank, question, low: question.band.low, answer: bank.id_of(question.answer) }
 }
 
+internal fn Rules.at_low(self, low: Percent) -> Rules { Rules { ..self, low } }
+
+internal fn Rules.is_eased(self) -> Bool { @low < @question.band.low }
+
 internal spec fn Rules.is_for(self, bank: Bank, question: Question) -> Bool {
-  identical(@bank, bank)
-    and @question == question
-    and bank.items.get(@answer) == question.answer
-    and @low == question.band.low
+  identical(@bank, bank) and @question == question and bank.items.get(@answer) == question.answer
 }
 
 internal fn Rules.is_in_band(self, item: Id) -> Bool {

@@ -24,12 +24,16 @@ internal fn list_candidates(rules: Rules) -> List<Id> {
 
 // Puts candidates in the order to try them. Those that fool people most often come first. The rest
 // of the band is equally good, so its order is random, and a learner can't memorize an answer's
-// company.
+// company. An eased band isn't equally good, so there that order only settles ties in resemblance.
 internal fn rank(rules: Rules, take candidates: List<Id>, edit rng: random.Rng) -> List<Id> {
   claim is_permutation(result, old candidates)
 
   rng.shuffle(edit candidates)
   candidates.sort_by_int(item => -rules.bank.counts(rules.answer, item).share_of(100))
+  if rules.is_eased() {
+    candidates.sort_by_int(item => -rules.bank.resemblance(rules.answer, item))
+  }
+
   candidates
 }
 

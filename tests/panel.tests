@@ -57,11 +57,13 @@ test "a band with too few items is reported" {
   expect build_panel(bank_of("50 60 90", by_number), ask("50", 2, 80, 100), 0) fails Unfilled {
     answer: "50",
     obstacle: :too_few_in_band(1, 2),
+    eased_to: none,
   }
 
   expect build_panel(bank_of("50", by_number), ask("50", 1), 0) fails Unfilled {
     answer: "50",
     obstacle: :too_few_in_band(0, 1),
+    eased_to: none,
   }
 }
 
@@ -70,6 +72,7 @@ test "a band that's short only because of equivalents is reported as that" {
   expect build_panel(bank, ask("big", 3), 0) fails Unfilled {
     answer: "big",
     obstacle: :too_many_equivalents(1, 3),
+    eased_to: none,
   }
 }
 

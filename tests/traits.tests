@@ -15,6 +15,7 @@ test "lacking what the others have is a giveaway too" {
   expect build_panel(bank, ask("turkey", 2), 0) fails Unfilled {
     answer: "turkey",
     obstacle: :giveaway("capitalization"),
+    eased_to: none,
   }
 }
 
