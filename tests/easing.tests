@@ -1,7 +1,9 @@
 import decoys {
-  Band, Bank, Easing, Obstacle, Panel, Percent, Question, Tally, Trait, Unfilled, build_panel,
+  Band, Bank, Easing, Obstacle, Panel, Percent, Question, ReuseLimits, Tally, Trait, Unfilled,
+  build_batch, build_panel,
 }
-import ./helpers { bank_of, by_number, decoys_in }
+import json
+import ./helpers { ask, bank_of, by_number, decoys_in, letters }
 
 fn may_ease(answer: Str, decoy_count: Size, low: Percent, high: Percent = 100) -> Question {
   Question { answer, band: Band { low, high }, decoy_count, eases_to: 50 }
@@ -13,8 +15,20 @@ fn eased(asked_low: Percent, used_low: Percent, take obstacle: Obstacle) -> Easi
 
 // A panel's decoys and any easing, or why there's no panel.
 fn said(bank: Bank, question: Question, seed: Int) -> Text {
-  panel = build_panel(bank, question, seed) catch Unfilled(unfilled) { return "{unfilled}" }
-  if panel.easing is some(easing) { "{decoys_in(panel)}, {easing}" } else { decoys_in(panel) }
+  said_with_limit(bank, [question], seed, none)[0]
+}
+
+fn said_with_limit(
+  bank: Bank,
+  questions: [Question],
+  seed: Int,
+  each_item: Size? = 1,
+) -> List<Text> {
+  build_batch(bank, questions, seed, ReuseLimits { each_item }).map(outcome => match outcome {
+    :filled(panel) if panel.easing is some(easing) => "{decoys_in(panel)}, {easing}"
+    :filled(panel) => decoys_in(panel)
+    :unfilled(unfilled) => "{unfilled}"
+  })
 }
 
 const spread = "50 55 62 70 90"
@@ -125,4 +139,80 @@ test "ties in resemblance go to the decoy that fools people most, and then by th
   // Two confusions would take 20 from 70% to 82%, and a pass brings it down to 80%.
   bank.learn([Tally { answer: "50", decoy: "20", picked: 2, passed: 1 }])
   expect said(bank, may_ease("50", 1, 90), each(0..20)).starts_with("20, eased from 90 to 80")
+}
+
+test "easing doesn't take a decoy that a later question needs in its own band" {
+  questions = [may_ease("10", 1, 95), may_ease("22", 1, 95)]
+  expect said_with_limit(bank_of("10 20 22", by_number), questions, each(0..100))
+    == ["22, eased from 95 to 88; at 89, it needs an item that's at its reuse limit: 20", "20"]
+}
+
+test "a later panel swaps its decoy before a question goes lower" {
+  questions = [may_ease("10", 1, 95), may_ease("22", 1, 95)]
+  expect said_with_limit(bank_of("10 20 22 24", by_number), questions, each(0..100))
+    == ["20, eased from 95 to 90; at 91, the band has 0 of the 1 items needed", "24"]
+}
+
+test "questions are eased in order, and a panel swaps only within the band that it was filled in" {
+  questions = List.filled(3, may_ease("0", 1, 90))
+  expect said_with_limit(bank_of("0 20 45 100", by_number), questions, each(0..100)) == [
+    "20, eased from 90 to 80; at 81, the band has 0 of the 1 items needed",
+    "45, eased from 90 to 55; at 56, it needs an item that's at its reuse limit: 20",
+    `no panel for "0", even eased to 50: it needs an item that's at its reuse limit: 20, 45`,
+  ]
+}
+
+test "an eased panel that gives up a decoy takes the next best in its eased band" {
+  questions = [Question { ..may_ease("a50", 2, 95), margin: 100 }, may_ease("b41", 1, 95, 95)]
+  expect said_with_limit(lettered("b41 a50 b51 b56 b60 a70"), questions, each(0..100)) == [
+    "a70 b56, eased from 95 to 80; at 81, no possible decoy has the answer's letter",
+    "b51, eased from 95 to 90; at 91, no possible decoy has the answer's letter",
+  ]
+}
+
+test "each low has its own steps, so a search that runs out is followed by one that doesn't" {
+  // It takes three steps to rule out 56 with the banned 44, and two to find 56 with 60.
+  question = Question { ..may_ease("50", 2, 95), max_steps: 2 }
+  reuse = ReuseLimits { by_item: Map.of_pairs([("44", 0)]) }
+  outcomes = build_batch(bank_of("44 50 56 60", by_number), [question], each(0..100), reuse)
+  :filled(panel) = outcomes[0] else panic("it isn't filled")
+  expect decoys_in(panel) == "56 60"
+  expect panel.easing == eased(95, 90, :out_of_steps(2, some(:obvious_center)))
+}
+
+test "a question isn't tried in its own band again, though a later swap would let it be filled" {
+  // While the first panel has "b60", it can't take "a52", and so it can't give up "a40".
+  bank = bank_of("a30 a40 a50 c51 a52 b60 b70", by_number, ["a52 b60"], letters(1))
+  questions = [ask("a50", 2, 90), Question { ..ask("a30", 1, 90), eases_to: 50 }, ask("b70", 1, 90)]
+  var seen = Set<Text>()
+  for seed in 0..100 { seen.add(said_with_limit(bank, questions, seed)[1]) }
+  expect seen == Set.of([
+    "a40",
+    "a40, eased from 90 to 89; at 90, it needs an item that's at its reuse limit: a40",
+  ])
+}
+
+test "picks from an eased panel are learned" {
+  var bank = bank_of(spread, by_number)
+  bank.report_pick(build_panel(bank, fifty(), 0), "62")
+  expect bank.history() == [
+    Tally { answer: "50", decoy: "55", passed: 1 },
+    Tally { answer: "50", decoy: "62", picked: 1 },
+  ]
+
+  expect said(bank, fifty(), 0) == "55 62"
+}
+
+test "an eased panel can be saved and opened again, whatever its obstacle" (obstacle: Obstacle) {
+  built = build_panel(bank_of(spread, by_number), fifty(), 0)
+  for panel in [built, Panel { ..built, easing: eased(90, 88, obstacle) }] {
+    expect json.decode<Panel>(json.encode(panel)) == panel
+  }
+}
+
+test "a panel that was saved before there was easing opens as not eased, and is saved the same" {
+  reason = `{"similarity":95,"resemblance":95,"times_picked":0,"times_passed":0,"shared_traits":[]}`
+  saved = `{"answer":"50","choices":["55","50"],"decoys":[{"item":"55","reason":` + reason + "}]}"
+  panel = json.decode<Panel>(saved)
+  expect panel.easing is none and json.encode(panel) == saved
 }
