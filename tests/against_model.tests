@@ -5,7 +5,7 @@ import decoys {
 import random
 import ./model { World, number, random_question, random_world }
 
-fn check_panel(world: World, question: Question, panel: Panel) {
+pub fn check_panel(world: World, question: Question, panel: Panel) {
   answer = number(question.answer)
   decoys = panel.decoys.map(decoy => number(decoy.item))
   expect world.fair_decoys(question).has(decoys.sorted())
@@ -35,7 +35,7 @@ fn can_match(world: World, question: Question, values: [Int]) -> Bool {
 }
 
 // The obstacle has to be true, and the rules before it mustn't be what stopped the panel.
-fn check_obstacle(world: World, question: Question, obstacle: Obstacle) {
+pub fn check_obstacle(world: World, question: Question, obstacle: Obstacle) {
   in_band = world.in_band(question)
   distinct = world.distinct_panels(question)
   masked = distinct.filter(choices => not world.has_giveaway(choices))
@@ -62,7 +62,7 @@ fn check_obstacle(world: World, question: Question, obstacle: Obstacle) {
   }
 }
 
-table kind_of(obstacle: Obstacle) -> Str {
+pub table kind_of(obstacle: Obstacle) -> Str {
   :too_few_in_band(_, _)      => "band"
   :too_many_equivalents(_, _) => "equivalents"
   :giveaway(_)                => "giveaway"
@@ -150,7 +150,7 @@ test "without a cap, no history rules out a new bank's panel, and no confusions 
 }
 
 // Whether all these questions can have a panel at once, if each item has this much room.
-fn can_fill(world: World, questions: [Question], room: [Int]) -> Bool {
+pub fn can_fill(world: World, questions: [Question], room: [Int]) -> Bool {
   question = questions.first() else return true
   world.fair_decoys(question).any(decoys => {
     left = List.filled_by(room.size, item => room[item] - decoys.count(decoy => decoy == item))
@@ -159,7 +159,7 @@ fn can_fill(world: World, questions: [Question], room: [Int]) -> Bool {
 }
 
 // Only a question with few steps may give up, and the miss that it names has to be a real one.
-fn check_giving_up(world: World, question: Question, steps: Size, nearest_miss: Imbalance?) {
+pub fn check_giving_up(world: World, question: Question, steps: Size, nearest_miss: Imbalance?) {
   expect steps == question.max_steps and steps < few_steps
   imbalance = nearest_miss else return
   expect world.distinct_panels(question).any(choices => {
@@ -167,7 +167,7 @@ fn check_giving_up(world: World, question: Question, steps: Size, nearest_miss: 
   })
 }
 
-const few_steps = 12
+pub const few_steps = 12
 
 // In a plain world only the bands and the limits matter, and there the limits are never blamed for
 // a question that could have been filled. In a hurried one, each question has only a few steps.
@@ -286,7 +286,12 @@ test "room in items that no question can use makes no difference to a batch" {
 }
 
 // Whether the last question would have a panel if one earlier panel changed one decoy.
-fn is_one_swap_away(world: World, questions: [Question], outcomes: [Outcome], limit: Size) -> Bool {
+pub fn is_one_swap_away(
+  world: World,
+  questions: [Question],
+  outcomes: [Outcome],
+  limit: Size,
+) -> Bool {
   panels = outcomes.map(outcome => match outcome {
     :filled(panel) => panel.decoys.map(decoy => number(decoy.item))
     :unfilled(_) => List<Int>()

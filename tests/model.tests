@@ -201,3 +201,27 @@ pub fn World.fair_decoys(self, question: Question) -> List<List<Int>> {
     .filter(choices => not Imbalance.all.any(imbalance => @is_tilted(question, choices, imbalance)))
     .map(choices => copy choices[1..])
 }
+
+// A question that's often too hard for its world. Some of these may not ease at all.
+pub fn random_hard_question(edit rng: random.Rng, world: World, max_decoys: Size) -> Question {
+  question = random_question(edit rng, world, max_decoys)
+  low = question.band.high - rng.below(40)
+  Question {
+    ..question,
+    band: Band { low, high: question.band.high },
+    eases_to: if rng.chance(0.9) { Percent(rng.below(80)) } else { none },
+  }
+}
+
+// The question that a caller would ask, to lower the band by hand.
+pub fn by_hand(question: Question, low: Percent) -> Question {
+  Question { ..question, band: Band { low, high: question.band.high }, eases_to: none }
+}
+
+// Each `low` that a question allows, starting with its own.
+pub fn allowed_lows(question: Question) -> List<Percent> {
+  var lows: List<Percent> = [question.band.low]
+  floor = question.eases_to else return lows
+  for low in reverse floor..question.band.low { lows.push(low) }
+  lows
+}
