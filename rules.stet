@@ -59,11 +59,16 @@ internal fn Rules.is_in_band(self, item: Id) -> Bool {
     result or @question.caps_resemblance
   }
 
+  @highest_low(item) is some(highest) and @low <= highest
+}
+
+// The highest `low` that lets an item into the band, or none if it's above the band.
+internal fn Rules.highest_low(self, item: Id) -> Percent? {
   // `Bank.resemblance` would work out the similarity again, and that's most of a batch's time.
   similarity = @bank.similarity(@answer, item)
   resemblance = @bank.counts(@answer, item).resemblance(similarity)
   capped = if @question.caps_resemblance { resemblance } else { similarity }
-  @low <= resemblance and capped <= @question.band.high
+  if capped <= @question.band.high { resemblance } else { none }
 }
 
 // Whether an item could be a decoy, given the right company.

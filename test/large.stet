@@ -1,5 +1,5 @@
 // Builds batches the size of a whole course, and checks that nearly every panel is filled, and
-// that finding a batch full doesn't take much longer than filling it.
+// that neither easing a batch nor finding it full takes much longer than filling it.
 
 import decoys { Band, Bank, Question, ReuseLimits, build_batch }
 import random
@@ -58,15 +58,25 @@ fn is_quick_when_full() -> Bool {
   limited <= unlimited * 6
 }
 
+// Hardly any of these can be filled in its own band, and most come down by 10 points or more.
+fn is_quick_to_ease() -> Bool {
+  bank = Bank(invent_words(20_000), words.by_spelling, traits: [words.length()])
+  fixed = bank.items[..1_000].map(answer => Question { answer, band: Band { low: 85, high: 100 } })
+  start = Clock.monotonic()
+  _ = build_batch(bank, fixed, 1)
+  middle = Clock.monotonic()
+  outcomes = build_batch(bank, fixed.map(question => Question { ..question, eases_to: 0 }), 1)
+  (without, with_easing) = (middle - start, Clock.monotonic() - middle)
+  Console.print("{fixed.size} questions took {with_easing} with easing, and {without} without")
+  outcomes.all(outcome => outcome is :filled(_)) and with_easing <= without * 6
+}
+
 fn main() -> u8 {
   is_roomy_filled = fill(20_000, 1_000, 3) == 1_000
   is_wide_filled = fill(5_000, 200, 9) >= 195
 
   // Here every word is needed, and then there are none left for the other questions.
   is_tight_filled = fill(1_500, 1_500, 3) >= 495
-  if is_roomy_filled and is_wide_filled and is_tight_filled and is_quick_when_full() {
-    0
-  } else {
-    1
-  }
+  are_filled = is_roomy_filled and is_wide_filled and is_tight_filled
+  if are_filled and is_quick_when_full() and is_quick_to_ease() { 0 } else { 1 }
 }
