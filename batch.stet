@@ -73,7 +73,9 @@ fn look_up(bank: Bank, questions: [Question]) -> List<Rules> {
   claim succeeds == every question in questions { bank.items.has(question.answer) }
   claim if succeeds { result.size == questions.size }
   claim if succeeds {
-    every at, rules in result { rules.is_for(bank, questions[at]) }
+    every at, rules in result {
+      rules.is_for(bank, questions[at]) and rules.low == questions[at].band.low
+    }
   }
 
   var found = List<Rules>()
@@ -136,6 +138,9 @@ fn Batch.fill(edit self, at: Size) fails Obstacle {
 }
 
 fn Batch.settle(edit self, at: Size, take decoys: List<Id>) {
+  claim @plan.has_terms_of(old @plan) and @plan.keeps_panels_of(old @plan)
+  claim not @plan.decoys[at].is_empty()
+
   @plan.assign(at, decoys)
   @dead_ends.clear()
 }

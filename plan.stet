@@ -131,6 +131,15 @@ internal spec fn Plan.has_terms_of(self, other: Plan) -> Bool {
   identical(@rules, other.rules) and @limits == other.limits
 }
 
+// Whether two plans are for the same questions and limits, apart from the `low` of questions that
+// had no panel, and every panel that was filled still is.
+internal spec fn Plan.has_only_eased(self, before: Plan) -> Bool {
+  @limits == before.limits and @keeps_panels_of(before) and every at, rules in before.rules {
+    identical(@rules[at], rules.at_low(@rules[at].low))
+      and (before.decoys[at].is_empty() or @rules[at].low == rules.low)
+  }
+}
+
 // Whether every question that had a panel still has one, though its decoys may have changed.
 internal spec fn Plan.keeps_panels_of(self, before: Plan) -> Bool {
   @decoys.size == before.decoys.size
