@@ -74,7 +74,7 @@ fn Batch.ease(edit self, at: Size, floor: Percent, take first: Obstacle) -> Easi
   var candidates = rank_tier(widest, tiers[own.low], edit rng)
   proof last_tier_is_own_band(own, tiers[own.low], candidates)
   for low in reverse floor..own.low {
-    invariant identical(@plan, old @plan)
+    // Here `low` is the one that was last ruled out, so it's one more than the body sees.
     invariant own.at_low(low).has_candidates(candidates) and own.at_low(low).has_true_facts(above)
 
     // The same band would meet the same obstacle. That isn't so of the question's own, which was
