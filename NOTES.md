@@ -42,8 +42,8 @@
 - Apart from confusions, every item in a question's own band is as good as any other, and the seed
   picks. In an eased band, that goes only for items with the same resemblance.
 - An eased panel that has to swap a decoy tries the others from the highest resemblance down.
-- In an eased band, as in any other, items with room are tried before swaps. So a panel may go
-  without a better decoy that a swap could have freed.
+- In an eased band, as in any other, items with room are tried before swaps, and an item that would
+  tilt a half-built panel is put off. So a panel may go without a better decoy that it could have had.
 - An easing's obstacle is the one that the question met at the time. Later swaps don't change it, or
   the `low` that's reported.
 - A batch in which no question is eased gives the same outcomes as it would without `eases_to`.

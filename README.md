@@ -56,6 +56,7 @@ a panel's `choices`, which are shuffled. The same arguments always give the same
 |-|-|-|
 | `answer` | | The correct item. |
 | `band` | | Each decoy's resemblance to the answer (see Learning) is at least `low`, and its similarity is at most `high`. Higher is harder. |
+| `eases_to` | none | If the band can't be filled, its `low` may come down as far as this (see Easing). |
 | `caps_resemblance` | false | The resemblance has to be at most `high` too. Set it for a graded test, where no decoy should fool people too often. |
 | `decoy_count` | 3 | How many decoys to find. |
 | `margin` | 2 | Each choice has a mean similarity to the others. The answer's can't be more than this above every decoy's (the obvious center), or below (the odd one out). |
@@ -84,7 +85,32 @@ A mistake in the input, such as an unknown item, fails the whole call with a `Pr
 
 Each question compares its answer with every item. By spelling, 1,000 questions over 20,000 words
 take about 2 seconds. A question that the limits stop can cost far more, up to its `max_steps`, so a
-batch that asks for thousands of panels more than they allow can take tens of seconds.
+batch that asks for thousands of panels more than they allow can take minutes. Asking for all of
+2,500 English words, with `length()` and a limit of 1, takes up to 2 minutes, depending on the band
+and the margin. In the band 60 to 85 with `eases_to: 20`, it takes about 6 minutes.
+
+## Easing
+For a whole test that's as hard as possible, ask for a hard band, and give each question an
+`eases_to`, as in `Question { answer, band: Band { low: 60, high: 85 }, eases_to: 20 }`. If it can't
+be filled in its own band, whatever the obstacle, its `low` comes down to the highest whole number at
+which it can be, and never below `eases_to`. No other rule gives way. An `eases_to` at or above `low`
+does nothing. In an eased band, items are tried from the highest resemblance down.
+
+A panel's `easing` is none if it was filled in its own band. Otherwise it has `asked_low`, `used_low`
+and the `obstacle` one point above that. Only `:reuse_limit` or `:out_of_steps` leaves a harder panel
+possible. If even `eases_to` isn't low enough, `Unfilled` has the obstacle in that widest band, and its
+`eased_to` is that `low`. They read:
+
+    eased from 90 to 88; at 89, the band has 1 of the 2 items needed
+    no panel for "50", even eased to 89: the band has 1 of the 2 items needed
+
+In a batch, every question is first tried in its own band. Then those that are left are eased, in
+order, so easing costs no question its panel or its band. At each `low`, swaps are tried before the
+question goes lower. Any filled panel may swap decoys for it, within the band that it was filled in.
+
+Easing from 85 to 0 with no limits, 1,000 questions over 20,000 words take about 4 seconds, or 10 if a
+trait keeps them all from being filled. Each `low` has its own `max_steps`, and easing goes on below a
+search that runs out. That's common with many decoys: with nine, 100 such questions take 20 seconds.
 
 ## Learning
 `bank.report_confusion(answer, mistaken)` records one mistake. `bank.report_pick(panel, choice)` also
@@ -107,6 +133,7 @@ would panic. It's proved that nothing gets around that check, and that in what's
 - For each declared trait, some decoy has the answer's value.
 - A panel has as many decoys as you asked for. Each has a resemblance of at least the band's `low`,
   and a similarity of at most its `high`. With `caps_resemblance`, its resemblance is at most that too.
+  For an eased panel, `low` is its `used_low`, which is below the question's, and at least `eases_to`.
 - The answer is neither the odd one out nor the obvious center, by similarity within `margin`, and
   with `balances_traits`, by shared traits.
 - No item is a decoy in more of a batch's panels than its limit.
@@ -120,7 +147,10 @@ These are proved too:
   no proof says that a trait's name describes it.
 - `:too_few_in_band` has the band's true size. With `:too_many_equivalents`, the band does have
   enough items. With `:giveaway`, no possible decoy shares the trait that it names.
-  `:reuse_limit` lists at most 20 items.
+  `:reuse_limit` lists at most 20 items. For an easing, the band in these is the one a point above
+  `used_low`. For an unfilled question it's the widest allowed, and `eased_to` is set just if that's
+  wider than its own.
+- When questions are eased, each panel that's already filled stays filled, in the same band.
 - An attempt to fill a panel that fails changes no panel's decoys and no item's count of uses, and
   one that succeeds leaves the filled panels filled.
 - Resemblance follows the formula above, rounded down.
@@ -150,13 +180,19 @@ These are tested against a brute-force model on thousands of small cases:
   would fill it. Room in items that no question can use makes no difference to a batch.
 - Without `caps_resemblance`, a panel that a new bank gives is still accepted after any history, and
   any panel is still accepted after more confusions.
-- Where only the band matters, the decoys are the items that fool people most.
+- Where only the band matters, the decoys are the items that fool people most. In an eased band
+  they're those with the highest resemblance, and that only settles ties.
+- A lone question is eased to the highest `low` that has a fair panel, unless a search runs out of
+  steps. An easing's obstacle is true of the band one point higher, and it isn't `:reuse_limit` if
+  one swap would have filled the question at the time that it tried that band.
+- A question that's filled when nothing may ease is still filled in its own band, and a question that
+  easing can't fill changes no other panel's decoys.
 
 On invented words, it's tested that picking the choice most like the others, or least, wins at most
 45% of default panels, and that what a reason calls the same is so, for each trait in `words`.
 
 Examples test that a search which runs out of steps is reported as that. They also test the wording
-of reasons, obstacles and problems, saving as JSON, the shuffling, the measures in `words`, and that
-course-sized batches are filled. test/large.stet prints how long those take, and checks one time:
-that a batch which runs out of room takes at most six times as long as it does with no limits.
-Memory is measured only by hand.
+of reasons, obstacles, easings and problems, saving as JSON, the shuffling, the measures in `words`, and that
+course-sized batches are filled. test/large.stet prints how long those take, and checks two times:
+that a batch which runs out of room takes at most six times as long as it does with no limits, and
+one that eases at most six times as long as it does without. Memory is measured only by hand.
