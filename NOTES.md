@@ -1,18 +1,20 @@
 # Notes
 
 ## Open questions about the spec
-- **Should a question try its own band again before it's eased?** Here it doesn't. A later question's
-  swaps can make it possible to free an item that stopped an earlier one. That one is then eased by
-  one point, with the `:reuse_limit` from its first try, though its decoys may all be in its own band.
-  A second try would call it not eased, but then a batch with no eased panel could differ from the
-  same batch without `eases_to`, which the owner ruled out.
+- **Should a teacher be able to name a decoy that breaks a rule other than the band?** Here they
+  can't. One that means the same as the answer, or is the answer, leaves the question unfilled. No
+  older obstacle would be true of that, so it has a new one, `:named_equivalent`.
+- **Should a named decoy come before an earlier question that only happened to pick it?** Here it
+  doesn't. The earlier panel swaps it away if it can, and otherwise the question that named it gets
+  `:reuse_limit`, since earlier questions come first.
 
 ## Rules that must always hold
 1. No decoy means the same as the answer, or as another decoy.
 2. The answer is never the only choice with its value of a declared trait.
 3. Every decoy is as hard as I asked for: its resemblance to the answer is at least the band's `low`,
    and its similarity is at most `high`. With `caps_resemblance`, so is its resemblance. For an
-   eased panel, `low` is the one that it reports, which is never below `eases_to`.
+   eased panel, `low` is the one that it reports, which is never below `eases_to`. A decoy that the
+   question names counts as in the band, for that question alone. Every other rule applies to it.
 4. The answer is neither the odd one out nor the obvious center of its panel: by similarity, and,
    when traits are balanced, by traits.
 5. No item is a decoy in more of a batch's panels than its limit allows.
@@ -26,6 +28,8 @@
 10. Easing costs no question its panel or its band. One that's filled when nothing may ease is still
     filled, in its own band.
 11. An eased panel keeps every rule of a panel, at the `low` that it reports.
+12. A question that names a decoy never gets a panel without it.
+13. A reason says `asked for by name` just when that panel's question named that decoy.
 
 ## Other rules that a user would notice
 - Items are compared exactly, so "Essen" and "essen" are two items. Two that differ only in how an
@@ -46,6 +50,9 @@
   tilt a half-built panel is put off. So a panel may go without a better decoy that it could have had.
 - An easing's obstacle is the one that the question met at the time. Later swaps don't change it, or
   the `low` that's reported.
+- A question doesn't try its own band a second time. If a later question's swaps make that band
+  fillable, it's eased by one point, with the `:reuse_limit` from its first try. That's so even if
+  the item at its limit was the one that it named.
 - A batch in which no question is eased gives the same outcomes as it would without `eases_to`.
 - When several obstacles apply, the one reported is the first in README.md's table.
 - `:unbalanced` names the imbalance of the panel that missed by least. A miss is counted in points
@@ -58,7 +65,11 @@
 - A heavily oversubscribed batch may take minutes. With no limits, 1,000 questions over 20,000 words
   take seconds, even if they may ease from 85 to 0.
 - A question that isn't filled uses up nothing, and changes no other panel's decoys.
-- `:reuse_limit` lists its items in the order that they'd be tried as decoys.
+- `:reuse_limit` lists its items in the order that they'd be tried as decoys, so a named one is
+  first. If no swap can free the named one, it's listed alone.
+- A named decoy counts toward the band's size in an obstacle, once. An item that can't share a panel
+  with it isn't a possible decoy, for `:giveaway` or `:reuse_limit`. That's any of its equivalents,
+  and if the question has one decoy, every other item.
 - At each `low`, a question takes up to four searches, each with its own `max_steps`: among the items
   with room, among all of them, for chains of swaps, and for a single swap. The last two are skipped
   if swaps can't reach enough room. If one runs out and the panel isn't filled, the limits are never
