@@ -70,7 +70,7 @@ internal fn build(
 }
 
 fn look_up(bank: Bank, questions: [Question]) -> List<Rules> {
-  claim succeeds == every question in questions { bank.items.has(question.answer) }
+  claim succeeds == every question in questions { promises.has_items_of(bank, question) }
   claim if succeeds { result.size == questions.size }
   claim if succeeds {
     every at, rules in result {
@@ -153,11 +153,12 @@ fn Batch.choose(edit self, rules: Rules, candidates: [Id]) -> List<Id> fails Obs
   claim if fails { identical(@plan, old @plan) }
   claim if fails Obstacle(obstacle) { rules.has_true_facts(obstacle) }
 
-  free = candidates.filter(item => @plan.has_room(item))
-  used_up = candidates.filter(item => not @plan.has_room(item))
-  prove every item in candidates { free.has(item) or used_up.has(item) }
-  prove rules.has_candidates(free + used_up)
-  prove if used_up.is_empty() { rules.has_candidates(free) }
+  possible = search.around_named(rules, candidates)
+  free = possible.filter(item => @plan.has_room(item))
+  used_up = possible.filter(item => not @plan.has_room(item))
+  prove every item in possible { free.has(item) or used_up.has(item) }
+  prove rules.has_possible_decoys(free + used_up)
+  prove if used_up.is_empty() { rules.has_possible_decoys(free) }
 
   search.find_with_all_steps(rules, free) catch obstacle {
     if used_up.is_empty() { fail obstacle }

@@ -49,7 +49,7 @@ pub fn build_batch(
 pub fn build_panel(bank: Bank, question: Question, seed: Int) -> Panel fails Problem | Unfilled {
   claim if succeeds { promises.is_fair_panel(bank, question, result) }
   claim if fails Unfilled(unfilled) { promises.is_true_refusal(bank, question, unfilled) }
-  claim (fails Problem) == not bank.items.has(question.answer)
+  claim (fails Problem) == not promises.has_items_of(bank, question)
 
   match build_batch(bank, [question], seed)[0] {
     :filled(filled) => filled

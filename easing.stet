@@ -189,7 +189,7 @@ proof fn empty_tier_changes_nothing(
 
   prove every item in 0..own.bank.items.size { not is_in_tier(own, low, item) }
   prove every item in 0..own.bank.items.size {
-    promises.could_be_decoy(own.bank, own.question, low, own.answer, item)
-      == promises.could_be_decoy(own.bank, own.question, low + 1, own.answer, item)
+    promises.is_candidate(own.bank, own.question, low, own.answer, item)
+      == promises.is_candidate(own.bank, own.question, low + 1, own.answer, item)
   }
 }

@@ -4,6 +4,8 @@ import json { Json }
 import ./bank { Percent }
 
 pub type Obstacle =
+  // The item that the question `includes` is the answer, or means the same.
+  | named_equivalent(Text)
   // Fewer items are in the band than there are decoys to find.
   | too_few_in_band(found: Size, needed: Size)
   // Enough are in the band, but only `distinct` of them differ in meaning from the answer and from
@@ -33,6 +35,7 @@ pub Obstacle is Json
 pub Obstacle is Shown {
   fn text(self) -> Text {
     match self {
+      :named_equivalent(item) => "the named decoy \"{item}\" means the same as the answer"
       :too_few_in_band(found, needed) => "the band has {found} of the {needed} items needed"
       :too_many_equivalents(distinct, needed) =>
         "without equivalents, the band has {distinct} of the {needed} items needed"

@@ -52,6 +52,8 @@ internal spec fn has_true_facts(
   obstacle: Obstacle,
 ) -> Bool {
   match obstacle {
+    :named_equivalent(item) =>
+      question.includes == item and names_equivalent(bank, question, answer)
     :too_few_in_band(found, needed) =>
       found == band_size(bank, question, low, answer) and found < needed == question.decoy_count
     :too_many_equivalents(distinct, needed) =>
@@ -71,10 +73,25 @@ internal spec fn has_true_facts(
 
 internal spec fn band_size(bank: Bank, question: Question, low: Int, answer: Int) -> Int {
   range_list(0, bank.items.size)
-    .count(item => item != answer and is_in_band(bank, question, low, answer, item))
+    .count(item => item != answer and counts_as_in_band(bank, question, low, answer, item))
 }
 
+// The named decoy, and each candidate that could share a panel with it.
 internal spec fn could_be_decoy(
+  bank: Bank,
+  question: Question,
+  low: Int,
+  answer: Int,
+  item: Int,
+) -> Bool {
+  is_named(bank, question, item)
+    or (is_candidate(bank, question, low, answer, item)
+      and if question.includes is some(named) {
+        question.decoy_count > 1 and not bank.has_same_meaning(bank.position(named), item)
+      })
+}
+
+internal spec fn is_candidate(
   bank: Bank,
   question: Question,
   low: Int,
@@ -84,8 +101,20 @@ internal spec fn could_be_decoy(
   not bank.has_same_meaning(answer, item) and is_in_band(bank, question, low, answer, item)
 }
 
+internal spec fn is_named(bank: Bank, question: Question, item: Int) -> Bool {
+  question.includes is some(named) and bank.items.get(item) == named
+}
+
+internal spec fn names_equivalent(bank: Bank, question: Question, answer: Int) -> Bool {
+  question.includes is some(named) and bank.has_same_meaning(answer, bank.position(named))
+}
+
+internal spec fn has_items_of(bank: Bank, question: Question) -> Bool {
+  bank.items.has(question.answer) and if question.includes is some(named) { bank.items.has(named) }
+}
+
 internal spec fn names_only_items(bank: Bank, questions: [Question], reuse: ReuseLimits) -> Bool {
-  (every question in questions { bank.items.has(question.answer) })
+  (every question in questions { has_items_of(bank, question) })
     and every item, _ in reuse.by_item { bank.items.has(item) }
 }
 
@@ -108,6 +137,9 @@ internal spec fn has_decoy(outcome: Outcome, item: Str) -> Bool {
 internal spec fn is_fair_panel(bank: Bank, question: Question, panel: Panel) -> Bool {
   answer = bank.position(panel.answer)
   panel.answer == question.answer
+    and (if question.includes is some(named) {
+      any decoy in panel.decoys { decoy.item == named }
+    })
     and shows_each_once(panel)
     and gives_true_reasons(bank, panel)
     and is_fair(
@@ -158,10 +190,11 @@ internal spec fn is_fair(
   opaque
 
   decoys.size == question.decoy_count
+    and (question.includes is none or any decoy in decoys { is_named(bank, question, decoy) })
     and (every decoy in decoys { not bank.has_same_meaning(answer, decoy) })
     and all_differ(bank, decoys)
     and hides_traits(bank, answer, decoys)
-    and (every decoy in decoys { is_in_band(bank, question, low, answer, decoy) })
+    and (every decoy in decoys { counts_as_in_band(bank, question, low, answer, decoy) })
     and is_balanced(bank, question, answer, decoys)
     and (not question.balances_traits or spreads_traits(bank, answer, decoys))
 }
@@ -176,6 +209,16 @@ spec fn hides_traits(bank: Bank, answer: Int, decoys: [Int]) -> Bool {
   every column in bank.traits {
     any decoy in decoys { column.values.get(decoy) == column.values.get(answer) }
   }
+}
+
+internal spec fn counts_as_in_band(
+  bank: Bank,
+  question: Question,
+  low: Int,
+  answer: Int,
+  decoy: Int,
+) -> Bool {
+  is_named(bank, question, decoy) or is_in_band(bank, question, low, answer, decoy)
 }
 
 internal spec fn is_in_band(
@@ -266,8 +309,8 @@ pub proof fn learning_keeps_panels_fair(
     pull_is_unchanged(before, after, choice, [answer] + decoys)
   }
 
-  prove every decoy in decoys { is_in_band(after, question, low, answer, decoy) } by {
-    prove is_in_band(before, question, low, answer, decoy)
+  prove every decoy in decoys { counts_as_in_band(after, question, low, answer, decoy) } by {
+    prove counts_as_in_band(before, question, low, answer, decoy)
     share_never_falls(
       before.counts(answer, decoy),
       after.counts(answer, decoy),

@@ -13,6 +13,9 @@ pub type DecoyCount = Size where it >= 1
 pub data Question {
   answer: Text,
   band: Band,
+  // An item that has to be one of the decoys. For this question it counts as in the band, but every
+  // other rule applies to it.
+  includes: Text? = none,
   // If the question can't be filled in its band, `low` comes down until it can be, but not below
   // this. If this is none, or isn't below `low`, the question isn't eased.
   eases_to: Percent? = none,
@@ -37,12 +40,26 @@ internal fn Question.easing_floor(self) -> Percent? {
   if floor < @band.low { floor } else { none }
 }
 
-// One question's rules, with its answer looked up in the bank. `low` is the bottom of the band that
-// they allow, which is below the question's own if they're eased.
-internal data Rules { bank: read Bank, question: read Question, low: Percent, answer: Id }
+// One question's rules, with its items looked up in the bank.
+internal type Rules {
+  internal readonly bank: read Bank,
+  internal readonly question: read Question,
+  // The bottom of the band that they allow, which is below the question's own if they're eased.
+  internal readonly low: Percent,
+  internal readonly answer: Id,
+  // The decoy that the question `includes`.
+  internal readonly named: Id?,
+}
+  claim if @question.includes is some(item) {
+    @named is some(id) and @bank.items.get(id) == item
+  } else {
+    @named is none
+  }
 
 internal fn Rules.new(bank: Bank, question: Question) -> Rules {
-  Rules { bank, question, low: question.band.low, answer: bank.id_of(question.answer) }
+  answer = bank.id_of(question.answer)
+  named = question.includes.map(item => bank.id_of(item))
+  Rules { bank, question, low: question.band.low, answer, named }
 }
 
 internal fn Rules.at_low(self, low: Percent) -> Rules { Rules { ..self, low } }
@@ -71,15 +88,23 @@ internal fn Rules.highest_low(self, item: Id) -> Percent? {
   if capped <= @question.band.high { resemblance } else { none }
 }
 
-// Whether an item could be a decoy, given the right company.
+// Whether the band offers an item as a decoy. Naming a decoy makes no difference to this.
 internal fn Rules.is_candidate(self, item: Id) -> Bool {
   not @bank.are_equivalent(@answer, item) and @is_in_band(item)
 }
 
-// How many items are kept from being decoys only by meaning the same as the answer.
-internal fn Rules.count_equivalents_in_band(self) -> Size {
+// Whether the named decoy leaves no place for this item.
+internal fn Rules.is_displaced(self, item: Id) -> Bool {
+  named = @named else return false
+  item != named and (@question.decoy_count == 1 or @bank.are_equivalent(named, item))
+}
+
+// How many items are kept from being decoys only by meaning the same as the answer, or by the named
+// decoy.
+internal fn Rules.count_barred_in_band(self) -> Size {
   spec all = range_list(0, @bank.items.size)
 
+  proved require not promises.names_equivalent(@bank, @question, @answer)
   claim result + all.count(item => promises.could_be_decoy(@bank, @question, @low, @answer, item))
     == promises.band_size(@bank, @question, @low, @answer)
 
@@ -88,10 +113,12 @@ internal fn Rules.count_equivalents_in_band(self) -> Size {
     invariant count + range_list(0, item)
         .count(other => promises.could_be_decoy(@bank, @question, @low, @answer, other))
       == range_list(0, item).count(
-        other => other != @answer and promises.is_in_band(@bank, @question, @low, @answer, other)
+        other => other != @answer
+          and promises.counts_as_in_band(@bank, @question, @low, @answer, other)
       )
 
-    if item != @answer and @bank.are_equivalent(@answer, item) and @is_in_band(item) { count += 1 }
+    is_barred = @bank.are_equivalent(@answer, item) or @is_displaced(item)
+    if item != @answer and is_barred and @is_in_band(item) { count += 1 }
   }
 
   count
@@ -102,10 +129,16 @@ internal fn Rules.is_fair(self, decoys: [Id]) -> Bool {
   claim if result { promises.is_fair(@bank, @question, @low, @answer, decoys) }
 
   decoys.size == @question.decoy_count
-    and decoys.all(decoy => @is_candidate(decoy))
+    and not @lacks_named(decoys)
+    and not decoys.any(decoy => @bank.are_equivalent(@answer, decoy))
+    and decoys.all(decoy => decoy == @named or @is_in_band(decoy))
     and @are_distinct(decoys)
     and not @bank.traits.any(column => @gives_away(column, decoys))
     and @tilt(decoys) is none
+}
+
+internal fn Rules.lacks_named(self, decoys: [Id]) -> Bool {
+  @named is some(named) and not decoys.has(named)
 }
 
 // Whether the answer would be the only choice with its value of this trait.
@@ -175,13 +208,21 @@ fn Rules.total_shared(self, choice: Id, choices: [Id]) -> Int {
   choices.sum(other => @bank.traits.count(column => column.is_shared(choice, other)))
 }
 
-// Whether these are all the items that could be decoys.
+// Whether these are all the items that the band offers.
 internal spec fn Rules.has_candidates(self, candidates: [Id]) -> Bool {
   all = range_list(0, @bank.items.size)
-  candidates.size
-      == all.count(item => promises.could_be_decoy(@bank, @question, @low, @answer, item))
+  candidates.size == all.count(item => promises.is_candidate(@bank, @question, @low, @answer, item))
     and every item in 0..@bank.items.size {
-      if promises.could_be_decoy(@bank, @question, @low, @answer, item) { candidates.has(item) }
+      if promises.is_candidate(@bank, @question, @low, @answer, item) { candidates.has(item) }
+    }
+}
+
+// Whether these are all the items that could be decoys, given the one that's named.
+internal spec fn Rules.has_possible_decoys(self, items: [Id]) -> Bool {
+  all = range_list(0, @bank.items.size)
+  items.size == all.count(item => promises.could_be_decoy(@bank, @question, @low, @answer, item))
+    and every item in 0..@bank.items.size {
+      if promises.could_be_decoy(@bank, @question, @low, @answer, item) { items.has(item) }
     }
 }
 

@@ -6,14 +6,14 @@ import ./obstacle { Obstacle }
 import ./promises
 import ./rules { Rules, Tilt }
 
-// Returns every item that could be a decoy.
+// Returns every item that the band offers as a decoy.
 internal fn list_candidates(rules: Rules) -> List<Id> {
   claim rules.has_candidates(result)
 
   var candidates = List<Id>()
   for item in 0..rules.bank.items.size {
     invariant candidates == range_list(0, item).filter(
-      other => promises.could_be_decoy(rules.bank, rules.question, rules.low, rules.answer, other)
+      other => promises.is_candidate(rules.bank, rules.question, rules.low, rules.answer, other)
     )
 
     if rules.is_candidate(item) { candidates.push(item) }
@@ -37,6 +37,15 @@ internal fn rank(rules: Rules, take candidates: List<Id>, edit rng: random.Rng) 
   candidates
 }
 
+// Puts the named decoy ahead of the candidates that could join it. This comes after they're ranked,
+// so that naming one doesn't change the order of the others.
+internal fn around_named(rules: Rules, candidates: [Id]) -> List<Id> {
+  claim if rules.has_candidates(candidates) { rules.has_possible_decoys(result) }
+
+  named = rules.named else return copy candidates
+  [named] + candidates.filter(item => item != named and not rules.is_displaced(item))
+}
+
 // How many sets of decoys a search may try, and how many it has.
 internal data Steps {
   limit: Size,
@@ -51,7 +60,7 @@ internal fn Steps.take_one(edit self) -> Bool {
 }
 
 internal fn find_with_all_steps(rules: Rules, candidates: [Id]) -> List<Id> fails Obstacle {
-  claim if fails Obstacle(obstacle) and rules.has_candidates(candidates) {
+  claim if fails Obstacle(obstacle) and rules.has_possible_decoys(candidates) {
     rules.has_true_facts(obstacle)
   }
 
@@ -147,10 +156,12 @@ fn Search.extend_with(edit self, item: Id, open: [Id], edit tried: Set<Id>) -> B
   false
 }
 
-// Returns some of `open`, at least one of which is in every fair panel. While a trait would give
-// the answer away, that's the items that match it, and the rarest such trait goes first.
+// Returns some of `open`, at least one of which is in every fair panel. That's the named decoy
+// until it's chosen. Then, while a trait would give the answer away, it's the items that match it,
+// and the rarest such trait goes first.
 fn Search.next_choices(self, open: [Id], missing: Int) -> List<Id> {
   var choices = copy open
+  if @rules.lacks_named(@chosen) { choices.retain(item => item == @rules.named) }
   for column in @rules.bank.traits {
     if not @rules.gives_away(column, @chosen) { continue }
 
@@ -179,11 +190,15 @@ fn Search.note_miss(edit self, tilt: Tilt) {
 
 // Returns the obstacle, if counting is enough to show one.
 fn shortage(rules: Rules, candidates: [Id]) -> Obstacle? {
-  claim if result is some(obstacle) and rules.has_candidates(candidates) {
+  claim if result is some(obstacle) and rules.has_possible_decoys(candidates) {
     rules.has_true_facts(obstacle)
   }
 
   claim result is not some(:out_of_steps(_, _))
+
+  if rules.named is some(named) and rules.bank.are_equivalent(rules.answer, named) {
+    return :named_equivalent(rules.bank.items[named])
+  }
 
   needed = rules.question.decoy_count
   distinct = rules.bank.count_meanings(candidates)
@@ -192,7 +207,7 @@ fn shortage(rules: Rules, candidates: [Id]) -> Obstacle? {
     return :giveaway(column.name)
   }
 
-  found = candidates.size + rules.count_equivalents_in_band()
+  found = candidates.size + rules.count_barred_in_band()
   if found < needed {
     :too_few_in_band(found, needed)
   } else {

@@ -57,12 +57,14 @@ pub fn check_obstacle(world: World, question: Question, obstacle: Obstacle) {
       expect world.traits.all(values => can_match(world, question, values))
     }
     :unbalanced(imbalance) => expect world.nearest_misses(question, masked).has(imbalance)
+    :named_equivalent(_) => panic("no decoy is named")
     :reuse_limit(_, _) => panic("one panel has no limits")
     :out_of_steps(_, _) => panic("a world this small is searched in full")
   }
 }
 
 pub table kind_of(obstacle: Obstacle) -> Str {
+  :named_equivalent(_)        => "named"
   :too_few_in_band(_, _)      => "band"
   :too_many_equivalents(_, _) => "equivalents"
   :giveaway(_)                => "giveaway"

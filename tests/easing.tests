@@ -1,9 +1,9 @@
 import decoys {
-  Band, Bank, Easing, Obstacle, Panel, Percent, Question, ReuseLimits, Tally, Trait, Unfilled,
-  build_batch, build_panel,
+  Band, Easing, Obstacle, Panel, Percent, Question, ReuseLimits, Tally, Unfilled, build_batch,
+  build_panel,
 }
 import json
-import ./helpers { ask, bank_of, by_number, decoys_in, letters }
+import ./helpers { ask, bank_of, by_number, decoys_in, lettered, letters, said, said_with_limit }
 
 fn may_ease(answer: Str, decoy_count: Size, low: Percent, high: Percent = 100) -> Question {
   Question { answer, band: Band { low, high }, decoy_count, eases_to: 50 }
@@ -11,24 +11,6 @@ fn may_ease(answer: Str, decoy_count: Size, low: Percent, high: Percent = 100) -
 
 fn eased(asked_low: Percent, used_low: Percent, take obstacle: Obstacle) -> Easing? {
   Easing { asked_low, used_low, obstacle }
-}
-
-// A panel's decoys and any easing, or why there's no panel.
-fn said(bank: Bank, question: Question, seed: Int) -> Text {
-  said_with_limit(bank, [question], seed, none)[0]
-}
-
-fn said_with_limit(
-  bank: Bank,
-  questions: [Question],
-  seed: Int,
-  each_item: Size? = 1,
-) -> List<Text> {
-  build_batch(bank, questions, seed, ReuseLimits { each_item }).map(outcome => match outcome {
-    :filled(panel) if panel.easing is some(easing) => "{decoys_in(panel)}, {easing}"
-    :filled(panel) => decoys_in(panel)
-    :unfilled(unfilled) => "{unfilled}"
-  })
 }
 
 const spread = "50 55 62 70 90"
@@ -95,12 +77,6 @@ test "a search that runs out of steps doesn't stop the easing" {
 test "balance doesn't give way" {
   expect said(bank_of("44 50 56 60", by_number), may_ease("50", 2, 94), each(0..100))
     == "56 60, eased from 94 to 90; at 91, even with the best decoys, the answer is the obvious center"
-}
-
-fn first_letter(item: Str) -> Text { item[..1] }
-
-fn lettered(items: Str) -> Bank {
-  bank_of(items, by_number, traits: [Trait { name: "letter", value_of: first_letter }])
 }
 
 test "traits don't give way, and an eased panel keeps the best decoys that it has" {

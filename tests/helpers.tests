@@ -1,4 +1,4 @@
-import decoys { Band, Bank, Panel, Percent, Question, Trait }
+import decoys { Band, Bank, Panel, Percent, Question, ReuseLimits, Trait, build_batch }
 
 // Items whose names end in a number are as alike as their numbers are close.
 pub fn by_number(a: Str, b: Str) -> Percent { max(100 - (number(a) - number(b)).abs(), 0) }
@@ -28,9 +28,33 @@ pub fn ask(answer: Str, decoy_count: Size, low: Percent = 0, high: Percent = 100
 // A panel's decoys, sorted and joined by spaces.
 pub fn decoys_in(panel: Panel) -> Text { panel.decoys.map(decoy => decoy.item).sorted().join(" ") }
 
+// A panel's decoys and any easing, or why there's no panel.
+pub fn said(bank: Bank, question: Question, seed: Int) -> Text {
+  said_with_limit(bank, [question], seed, none)[0]
+}
+
+pub fn said_with_limit(
+  bank: Bank,
+  questions: [Question],
+  seed: Int,
+  each_item: Size? = 1,
+) -> List<Text> {
+  build_batch(bank, questions, seed, ReuseLimits { each_item }).map(outcome => match outcome {
+    :filled(panel) if panel.easing is some(easing) => "{decoys_in(panel)}, {easing}"
+    :filled(panel) => decoys_in(panel)
+    :unfilled(unfilled) => "{unfilled}"
+  })
+}
+
 // Traits that are an item's first, second and later letters, and are named "letter 0" and so on.
 pub fn letters(count: Size) -> List<Trait> {
   List.filled_by(count, at => Trait { name: "letter {at}", value_of: letter(_, at) })
 }
 
 fn letter(item: Str, at: Int) -> Text { item[at..at + 1] }
+
+fn first_letter(item: Str) -> Text { item[..1] }
+
+pub fn lettered(items: Str) -> Bank {
+  bank_of(items, by_number, traits: [Trait { name: "letter", value_of: first_letter }])
+}

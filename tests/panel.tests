@@ -50,7 +50,7 @@ test "a question's defaults are those in README.md" {
   question = Question { answer: "a", band: Band { low: 0, high: 100 } }
   expect question.decoy_count == 3 and question.margin == 2
   expect question.balances_traits and question.max_steps == 50_000
-  expect not question.caps_resemblance
+  expect not question.caps_resemblance and question.includes is none
 }
 
 test "a band with too few items is reported" {

@@ -1,0 +1,106 @@
+import decoys { Band, Question, Unfilled, build_batch, build_panel }
+import ./helpers { ask, bank_of, by_number, decoys_in, lettered, letters, said }
+
+const spread = "10 50 55 62"
+
+fn naming(item: Str, decoy_count: Size, answer: Str = "50") -> Question {
+  Question { answer, band: Band { low: 90, high: 100 }, includes: "{item}", decoy_count }
+}
+
+fn at_any_margin(question: Question) -> Question { Question { ..question, margin: 100 } }
+
+test "a named decoy is on every panel, in any place, and the seed picks the others" {
+  bank = bank_of("40 45 50 55 60", by_number)
+  var seen = Set<Text>(), places = Set<Int>()
+  for seed in 0..100 {
+    panel = build_panel(bank, at_any_margin(naming("60", 2)), seed)
+    seen.add(decoys_in(panel))
+    places.add(try panel.choices.find("60"))
+  }
+
+  expect seen == Set.of(["40 60", "45 60", "55 60"]) and places.size == 3
+}
+
+test "a named decoy that's below the band is in it, without easing" {
+  question = Question { ..naming("10", 1), eases_to: each(none, some(50)) }
+  expect said(bank_of(spread, by_number), question, each(0..100)) == "10"
+}
+
+test "a named decoy that's above the band is in it, even with a cap" {
+  band = Band { low: 80, high: 90 }
+  question = Question { ..naming("55", 1), band, caps_resemblance: each(false, true) }
+  expect said(bank_of(spread, by_number), question, each(0..100)) == "55"
+}
+
+test "a named decoy counts toward the band's size, and easing is for the others" {
+  bank = bank_of(spread, by_number)
+  question = at_any_margin(naming("10", 3))
+  seed = each(0..100)
+  expect said(bank, question, seed) == `no panel for "50": the band has 2 of the 3 items needed`
+  expect said(bank, Question { ..question, eases_to: 50 }, seed)
+    == "10 55 62, eased from 90 to 88; at 89, the band has 2 of the 3 items needed"
+}
+
+test "a named decoy counts once, when the band has it too" {
+  question = Question { ..naming(each("10", "55"), 4), eases_to: 0 }
+  expect said(bank_of(spread, by_number), question, 0)
+    == `no panel for "50", even eased to 0: the band has 3 of the 4 items needed`
+}
+
+test "a named decoy that isn't in the bank fails the whole call" {
+  bank = bank_of(spread, by_number)
+  questions = [naming("99", 1), ask("50", 1, 90)]
+  expect build_batch(bank, questions, each(0..100)) fails :unknown_item("99")
+  expect build_panel(bank, naming("99", 1), 0) fails :unknown_item("99")
+}
+
+test "the other decoys match the traits that a named one doesn't" {
+  question = at_any_margin(naming("b51", 2, "a50"))
+  expect said(lettered("a50 b51 b52 a53"), question, each(0..100)) == "a53 b51"
+}
+
+test "a trait gives the answer away if the named decoy leaves no place for its match" {
+  bank = bank_of("a50 b51 b52 a53", by_number, ["b52 a53"], letters(1))
+  question = at_any_margin(each(naming("b51", 1, "a50"), naming("b52", 2, "a50")))
+  expect build_panel(bank, question, 0) fails Unfilled { obstacle: :giveaway("letter 0"), .. }
+}
+
+test "a panel has to be balanced with its named decoy" {
+  bank = bank_of("44 50 56 60", by_number)
+  seed = each(0..100)
+  expect said(bank, naming("60", 2), seed) == "56 60"
+  expect said(bank, naming("44", 2), seed)
+    == `no panel for "50": even with the best decoys, the answer is the obvious center`
+}
+
+test "naming the answer or one of its equivalents leaves the question unfilled" {
+  bank = bank_of("10 49 50 51 52", by_number, ["10 50 51"])
+  item = each("10", "50", "51")
+  question = naming(item, each(1, 2, 9))
+  obstacle = "the named decoy \"{item}\" means the same as the answer"
+  expect said(bank, question, 0) == "no panel for \"50\": {obstacle}"
+  expect said(bank, Question { ..question, eases_to: 0 }, 0)
+    == "no panel for \"50\", even eased to 0: {obstacle}"
+}
+
+test "no other decoy is equivalent to a named one" {
+  bank = bank_of("10 50 51 52", by_number, ["10 51"])
+  expect said(bank, at_any_margin(naming("10", 2)), each(0..20)) == "10 52"
+  expect said(bank, at_any_margin(naming("10", 3)), 0)
+    == `no panel for "50": without equivalents, the band has 2 of the 3 items needed`
+}
+
+test "the other decoys are those that the seed would have tried first" {
+  var bank = bank_of("10 44 45 46 47 50 53 54 55 56", by_number)
+  bank.report_confusion("50", "44")
+  item = each("10", "53")
+
+  // The first of these has to ease.
+  question = Question { ..ask("50", 4, each(99, 90)), eases_to: 0 }
+  for seed in 0..100 {
+    today = build_panel(bank, question, seed).decoys.map(decoy => decoy.item)
+    around = build_panel(bank, Question { ..question, includes: "{item}" }, seed)
+    expect decoys_in(around)
+      == (today.filter(other => other != item)[..3] + ["{item}"]).sorted().join(" ")
+  }
+}
