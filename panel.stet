@@ -32,7 +32,9 @@ pub Easing is Shown {
 
 pub data Decoy { item: Text, reason: Reason }
 
-pub data Reason is Json {
+pub data Reason {
+  // Whether this is the decoy that its question `includes`. If so, it may be outside the band.
+  is_named: Bool = false,
   // What the bank's similarity says of the answer and this decoy.
   similarity: Percent,
   // The similarity, raised by the reported confusions. It can be above the band, unless the
@@ -44,9 +46,12 @@ pub data Reason is Json {
   shared_traits: List<Text>,
 }
 
+pub Reason is Json { omits_defaults = true }
+
 pub Reason is Shown {
   fn text(self) -> Text {
     var text = "{@similarity}% like the answer"
+    if @is_named { text.insert(0, "asked for by name; ") }
     if @times_picked > 0 {
       showings = (@times_picked + @times_passed).with_noun("showing", "showings")
       text.add("; picked in {@times_picked} of {showings}, so it counts as {@resemblance}%")
@@ -65,7 +70,8 @@ internal fn lay_out(
 ) -> Panel {
   claim result.answer == rules.bank.items[rules.answer] and promises.shows_each_once(result)
   claim promises.positions(rules.bank, result) == decoys
-  claim promises.gives_true_reasons(rules.bank, result) and result.easing == old easing
+  claim promises.gives_true_reasons(rules.bank, rules.question, result)
+    and result.easing == old easing
 
   answer = rules.bank.items[rules.answer]
   described = decoys.map(decoy => describe(rules, decoy))
@@ -78,9 +84,11 @@ internal fn lay_out(
 fn describe(rules: Rules, decoy: Id) -> Decoy {
   claim result.item == rules.bank.items[decoy]
   claim promises.is_true_reason(rules.bank, rules.answer, decoy, result.reason)
+  claim result.reason.is_named == (rules.question.includes == result.item)
 
   counts = rules.bank.counts(rules.answer, decoy)
   reason = Reason {
+    is_named: decoy == rules.named,
     similarity: rules.bank.similarity(rules.answer, decoy),
     resemblance: rules.bank.resemblance(rules.answer, decoy),
     times_picked: counts.picked,

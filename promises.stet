@@ -141,7 +141,7 @@ internal spec fn is_fair_panel(bank: Bank, question: Question, panel: Panel) -> 
       any decoy in panel.decoys { decoy.item == named }
     })
     and shows_each_once(panel)
-    and gives_true_reasons(bank, panel)
+    and gives_true_reasons(bank, question, panel)
     and is_fair(
       bank,
       question,
@@ -160,9 +160,10 @@ internal spec fn shows_each_once(panel: Panel) -> Bool {
   is_permutation(panel.choices, panel.decoys.map(decoy => decoy.item) + [panel.answer])
 }
 
-internal spec fn gives_true_reasons(bank: Bank, panel: Panel) -> Bool {
+internal spec fn gives_true_reasons(bank: Bank, question: Question, panel: Panel) -> Bool {
   every decoy in panel.decoys {
     is_true_reason(bank, bank.position(panel.answer), bank.position(decoy.item), decoy.reason)
+      and decoy.reason.is_named == (question.includes == decoy.item)
   }
 }
 

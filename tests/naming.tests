@@ -1,4 +1,5 @@
-import decoys { Band, Question, Unfilled, build_batch, build_panel }
+import decoys { Band, Panel, Question, Unfilled, build_batch, build_panel }
+import json
 import ./helpers { ask, bank_of, by_number, decoys_in, lettered, letters, said }
 
 const spread = "10 50 55 62"
@@ -103,4 +104,63 @@ test "the other decoys are those that the seed would have tried first" {
     expect decoys_in(around)
       == (today.filter(other => other != item)[..3] + ["{item}"]).sorted().join(" ")
   }
+}
+
+fn reasons_in(panel: Panel) -> List<Text> {
+  panel.decoys.map(decoy => "{decoy.item}: {decoy.reason}").sorted()
+}
+
+test "only the named decoy's reason says that it was asked for" {
+  bank = bank_of("40 45 50 55 60", by_number)
+  reasons = reasons_in(build_panel(bank, at_any_margin(naming("60", 2)), each(0..100)))
+  expect reasons[0] is "40: 90% like the answer" | "45: 95% like the answer"
+    | "55: 95% like the answer"
+  expect reasons[1] == "60: asked for by name; 90% like the answer"
+}
+
+test "a named decoy's reason goes on to the traits that it shares" {
+  expect reasons_in(build_panel(lettered("a50 a10"), naming("a10", 1, "a50"), 0))
+    == ["a10: asked for by name; 60% like the answer; same letter"]
+}
+
+test "naming a decoy makes no difference to another question with that answer" {
+  questions = [naming("10", 1), ask("50", 1, 90), ask("50", 1, 60, 60)]
+  outcomes = build_batch(bank_of(spread, by_number), questions, each(0..100))
+  expect outcomes.flat_map(outcome => if outcome is :filled(panel) {
+    reasons_in(panel)
+  } else {
+    []
+  })
+    == [
+      "10: asked for by name; 60% like the answer",
+      "55: 95% like the answer",
+      "10: 60% like the answer",
+    ]
+}
+
+test "a pick of a named decoy is learned, and its panel can be saved and opened again" {
+  var bank = bank_of(spread, by_number)
+  question = Question { ..naming("10", 1), eases_to: each(none, some(50)) }
+  seed = each(0..100)
+  first = build_panel(bank, question, seed)
+  expect reasons_in(first) == ["10: asked for by name; 60% like the answer"]
+
+  bank.report_pick(first, "10")
+  second = build_panel(bank, question, seed)
+  opened = json.decode<Panel>(json.encode(second))
+  expect opened == second
+  expect reasons_in(opened)
+    == ["10: asked for by name; 60% like the answer; picked in 1 of 1 showing, so it counts as 70%"]
+}
+
+test "a panel that was saved before decoys could be named opens as before, and is saved the same" {
+  reason = `{"similarity":88,"resemblance":88,"times_picked":0,"times_passed":0,"shared_traits":[]}`
+  easing = `{"asked_low":90,"used_low":88,"obstacle":{"too_few_in_band":[0,1]}}`
+  saved = `{"answer":"50","choices":["62","50"],"decoys":[{"item":"62","reason":`
+    + reason
+    + `}],"easing":`
+    + easing
+    + "}"
+  panel = json.decode<Panel>(saved)
+  expect reasons_in(panel) == ["62: 88% like the answer"] and json.encode(panel) == saved
 }
