@@ -3,7 +3,7 @@ import decoys {
   build_panel,
 }
 import random
-import ./model { World, number, random_question, random_world }
+import ./model { World, name_a_decoy, number, random_question, random_world }
 
 pub fn check_panel(world: World, question: Question, panel: Panel) {
   answer = number(question.answer)
@@ -13,6 +13,7 @@ pub fn check_panel(world: World, question: Question, panel: Panel) {
   expect panel.choices.map(choice => number(choice)).sorted() == (decoys + [answer]).sorted()
   for decoy in panel.decoys {
     item = number(decoy.item)
+    expect "{decoy.reason}".starts_with("asked for by name; ") == (question.includes == decoy.item)
     expect decoy.reason.similarity == world.similarities[answer][item]
     expect decoy.reason.resemblance == world.resemblance(answer, item)
     expect decoy.reason.times_picked == world.confusions.count(pair => pair == (answer, item))
@@ -27,11 +28,9 @@ pub fn check_panel(world: World, question: Question, panel: Panel) {
   }
 }
 
-// Whether anything that could be a decoy has the answer's value of this trait.
-fn can_match(world: World, question: Question, values: [Int]) -> Bool {
-  answer = number(question.answer)
-  world.in_band(question)
-    .any(item => values[item] == values[answer] and not world.are_equivalent(item, answer))
+// Whether a decoy in any of these panels has the answer's value of this trait.
+fn can_match(panels: [List<Int>], values: [Int]) -> Bool {
+  panels.any(choices => choices[1..].any(decoy => values[decoy] == values[choices[0]]))
 }
 
 // The obstacle has to be true, and the rules before it mustn't be what stopped the panel.
@@ -40,7 +39,12 @@ pub fn check_obstacle(world: World, question: Question, obstacle: Obstacle) {
   distinct = world.distinct_panels(question)
   masked = distinct.filter(choices => not world.has_giveaway(choices))
   expect world.fair_decoys(question).is_empty()
+  expect (obstacle is :named_equivalent(_))
+    == (question.includes is some(named)
+      and world.are_equivalent(number(named), number(question.answer)))
+
   match obstacle {
+    :named_equivalent(item) => expect question.includes == item
     :too_few_in_band(found, needed) => expect found == in_band.size < needed == question.decoy_count
     :too_many_equivalents(most, needed) => {
       expect needed == question.decoy_count and most < needed <= in_band.size
@@ -50,14 +54,13 @@ pub fn check_obstacle(world: World, question: Question, obstacle: Obstacle) {
     }
     :giveaway(name) => {
       expect not distinct.is_empty()
-      expect not can_match(world, question, world.traits[number(name)])
+      expect not can_match(distinct, world.traits[number(name)])
     }
     :conflicting_traits => {
       expect masked.is_empty() and not distinct.is_empty()
-      expect world.traits.all(values => can_match(world, question, values))
+      expect world.traits.all(values => can_match(distinct, values))
     }
     :unbalanced(imbalance) => expect world.nearest_misses(question, masked).has(imbalance)
-    :named_equivalent(_) => panic("no decoy is named")
     :reuse_limit(_, _) => panic("one panel has no limits")
     :out_of_steps(_, _) => panic("a world this small is searched in full")
   }
@@ -75,10 +78,11 @@ pub table kind_of(obstacle: Obstacle) -> Str {
 }
 
 // Returns how the question ended.
-fn check_world(seed: Int) -> Text {
+fn check_world(seed: Int, is_naming: Bool = false) -> Text {
   var rng = random.new(seed)
   world = random_world(edit rng, 9)
-  question = random_question(edit rng, world, 4)
+  var question = random_question(edit rng, world, 4)
+  if is_naming { name_a_decoy(edit rng, world, edit question) }
   panel = build_panel(world.bank(), question, seed) catch Unfilled(unfilled) {
     check_obstacle(world, question, unfilled.obstacle)
     return kind_of(unfilled.obstacle)
@@ -89,7 +93,7 @@ fn check_world(seed: Int) -> Text {
 }
 
 test "a panel is filled exactly when a fair one exists, or else its obstacle is true" (seed: Int) {
-  _ = check_world(seed)
+  _ = check_world(seed, is_naming: each(false, true))
 }
 
 test "the same holds in 3,000 fixed worlds, which end in every way" {
@@ -98,11 +102,19 @@ test "the same holds in 3,000 fixed worlds, which end in every way" {
   expect endings.size == 8
 }
 
+test "the same holds in 5,000 fixed worlds whose questions name a decoy" {
+  var endings = Set<Text>()
+  for seed in 0..5_000 { endings.add(check_world(seed, is_naming: true)) }
+  expect endings.size == 9
+}
+
 test "a search never tries a set of decoys twice" {
+  is_naming = each(false, true)
   for seed in 0..1_000 {
     var rng = random.new(seed)
     world = random_world(edit rng, 9)
-    question = random_question(edit rng, world, 4)
+    var question = random_question(edit rng, world, 4)
+    if is_naming { name_a_decoy(edit rng, world, edit question) }
     set_count = List.filled_by(question.decoy_count, n => n + 1).sum(decoy_count => {
       world.distinct_panels(Question { ..question, decoy_count }).size
     })

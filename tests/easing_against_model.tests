@@ -3,7 +3,9 @@ import random
 import ./against_model {
   can_fill, check_giving_up, check_obstacle, check_panel, few_steps, is_one_swap_away, kind_of,
 }
-import ./model { World, allowed_lows, by_hand, number, random_hard_question, random_world }
+import ./model {
+  World, allowed_lows, by_hand, name_a_decoy, number, random_hard_question, random_world,
+}
 
 // The question in the band that its outcome reports.
 fn as_reported(question: Question, outcome: Outcome) -> Question {
@@ -44,10 +46,11 @@ fn check_band(world: World, question: Question, outcome: Outcome) {
 }
 
 // Returns the kind of obstacle that the question was eased past, if it was.
-fn check_lone_question(seed: Int) -> Text? {
+fn check_lone_question(seed: Int, is_naming: Bool) -> Text? {
   var rng = random.new(seed)
   world = random_world(edit rng, 9)
-  question = random_hard_question(edit rng, world, 4)
+  var question = random_hard_question(edit rng, world, 4)
+  if is_naming { name_a_decoy(edit rng, world, edit question) }
   outcome = build_batch(world.bank(), [question], seed)[0]
   check_band(world, question, outcome)
   (stopped, obstacle) = try stop_of(question, outcome)
@@ -65,13 +68,14 @@ fn check_lone_question(seed: Int) -> Text? {
 }
 
 test "a lone question is filled at the highest low that has a fair panel" (seed: Int) {
-  _ = check_lone_question(seed)
+  _ = check_lone_question(seed, is_naming: each(false, true))
 }
 
 test "the same holds in 3,000 fixed worlds, which ease past every kind of obstacle" {
+  is_naming = each(false, true)
   var kinds = Set<Text>()
   for seed in 0..3_000 {
-    if check_lone_question(seed) is some(kind) { kinds.add(kind) }
+    if check_lone_question(seed, is_naming) is some(kind) { kinds.add(kind) }
   }
 
   expect kinds.size == 7

@@ -57,6 +57,11 @@ pub fn random_question(edit rng: random.Rng, world: World, max_decoys: Size) -> 
   }
 }
 
+// Has the question name any of the world's items, which may be a poor choice or the answer itself.
+pub fn name_a_decoy(edit rng: random.Rng, world: World, edit question: Question) {
+  question.includes = "{rng.below(world.size)}"
+}
+
 pub fn number(item: Str) -> Int { item.to_int() else panic("an item is named by its number") }
 
 fn look_up(a: Str, b: Str, rows: List<List<Percent>>) -> Percent { rows[number(a)][number(b)] }
@@ -107,13 +112,15 @@ pub fn World.are_equivalent(self, a: Int, b: Int) -> Bool {
   same.has(b)
 }
 
-// The items in the band, apart from the answer.
+// The items in the band, apart from the answer. One that the question names is always in it.
 pub fn World.in_band(self, question: Question) -> List<Int> {
   answer = number(question.answer)
   List.filled_by(@size, n => Int(n)).filter(item => {
     resemblance = @resemblance(answer, item)
     item != answer
-      and if question.caps_resemblance {
+      and if question.includes == "{item}" {
+        true
+      } else if question.caps_resemblance {
         question.band.low <= resemblance <= question.band.high
       } else {
         question.band.low <= resemblance and @similarities[answer][item] <= question.band.high
@@ -181,13 +188,16 @@ pub fn World.nearest_misses(self, question: Question, panels: [List<Int>]) -> Li
     .map(((imbalance, _)) => imbalance)
 }
 
-// Every panel of the right size whose decoys are in the band, with no equivalents.
+// Every panel of the right size whose decoys are in the band and have any that's named, with no
+// equivalents.
 pub fn World.distinct_panels(self, question: Question) -> List<List<Int>> {
   var panels: List<List<Int>> = [[number(question.answer)]]
   for item in @in_band(question) {
     panels.append(panels.map(choices => choices + [item]))
     panels.retain(choices => choices.size <= question.decoy_count + 1)
   }
+
+  if question.includes is some(named) { panels.retain(choices => choices[1..].has(number(named))) }
 
   panels.filter(
     choices => choices.size == question.decoy_count + 1 and not @has_equivalents(choices)
