@@ -166,6 +166,9 @@ fn Batch.choose(edit self, rules: Rules, candidates: [Id]) -> List<Id> fails Obs
     // If this fails too, then the limits aren't what's in the way.
     _ = search.find_with_all_steps(rules, free + used_up)
 
+    // Freeing other items is no use if the named decoy can't be freed.
+    if rules.named is some(named) and not @may_free(named) { fail obstacle }
+
     var steps = Steps { limit: rules.question.max_steps }
     @rearrange(rules, free + used_up, edit steps) else {
       // A search that was cut short hasn't shown that the limits are to blame.

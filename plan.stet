@@ -74,11 +74,13 @@ internal fn Plan.used_up(self) -> BitSet {
   items
 }
 
-// For each item, the questions whose panels have it as a decoy.
+// For each item, the questions whose panels have it as a decoy, and could give it up.
 internal fn Plan.holders(self) -> List<List<Size>> {
   var holders = List.filled(@uses.size, List<Size>())
   for at, decoys in @decoys {
-    for decoy in decoys { holders[decoy].push(at) }
+    for decoy in decoys {
+      if decoy != @rules[at].named { holders[decoy].push(at) }
+    }
   }
 
   holders

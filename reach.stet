@@ -17,6 +17,13 @@ fn Batch.may_make_room(edit self, candidates: [Id], needed: Size) -> Bool {
   @may_reach(candidates, 1, :fair) and @may_reach(candidates, needed, :in_band)
 }
 
+// If this is false, the item has no room, and no chain of swaps can give it any.
+fn Batch.may_free(edit self, item: Id) -> Bool {
+  claim identical(@plan, old @plan)
+
+  @plan.has_room(item) or @may_reach([item], 1, :fair)
+}
+
 // This starts from what's in `dead_ends`, so that a run of hopeless questions explores it only
 // once. That can only count too much room.
 fn Batch.may_reach(edit self, candidates: [Id], needed: Size, swaps: Swaps) -> Bool {

@@ -196,8 +196,12 @@ fn shortage(rules: Rules, candidates: [Id]) -> Obstacle? {
 
   claim result is not some(:out_of_steps(_, _))
 
-  if rules.named is some(named) and rules.bank.are_equivalent(rules.answer, named) {
-    return :named_equivalent(rules.bank.items[named])
+  if rules.named is some(named) {
+    item = rules.bank.items[named]
+    if rules.bank.are_equivalent(rules.answer, named) { return :named_equivalent(item) }
+
+    // Nothing but its limit keeps it out of a search.
+    if not candidates.has(named) { return :reuse_limit([item], 0) }
   }
 
   needed = rules.question.decoy_count

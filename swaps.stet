@@ -34,7 +34,8 @@ fn Batch.swap_once(edit self, rules: Rules, candidates: [Id], edit steps: Steps)
     if steps.has_run_out { break }
     if not used_up.has(released) or holders[released].is_empty() { continue }
 
-    // These two only save work. Most items wouldn't give the question a panel, even if freed.
+    // These three only save work. Most items wouldn't give the question a panel, even if freed.
+    if rules.named is some(named) and used_up.has(named) and released != named { continue }
     if unmatched.any(column => rules.gives_away(column, [released])) { continue }
     if search.find_around(rules, released, free, edit steps) is none { continue }
 
@@ -67,7 +68,7 @@ fn Batch.swap_in_chains(edit self, rules: Rules, candidates: [Id], edit steps: S
 
     wanted = search.find_decoys(rules, open, edit steps) catch _ { return none }
     before = copy @plan
-    stuck = @make_room(wanted, edit steps) else return wanted
+    stuck = @make_room(rules, wanted, edit steps) else return wanted
     @plan = before
     open.retain(item => not stuck.has(item))
   }
@@ -75,14 +76,17 @@ fn Batch.swap_in_chains(edit self, rules: Rules, candidates: [Id], edit steps: S
 
 // Returns none once every wanted item has room. Otherwise it returns items that can't be freed
 // alongside the others, and one of those is wanted.
-fn Batch.make_room(edit self, wanted: [Id], edit steps: Steps) -> Set<Id>? {
+fn Batch.make_room(edit self, rules: Rules, wanted: [Id], edit steps: Steps) -> Set<Id>? {
   claim @plan.has_terms_of(old @plan) and @plan.keeps_panels_of(old @plan)
 
   for item in wanted {
     if @plan.has_room(item) { continue }
 
+    // A named decoy is wanted first, and nothing can stand in for it. So its chain may take the
+    // room of another wanted item, which then has to be freed in its turn.
+    reserved = if item == rules.named { [item] } else { wanted }
     var chains = Map<Id, Swap>()
-    if @find_chain(item, wanted, edit chains, edit steps) is some(end) {
+    if @find_chain(item, reserved, edit chains, edit steps) is some(end) {
       @apply_chain(end, chains)
     } else {
       // Freeing any item that the search reached would have freed this one, unless that took

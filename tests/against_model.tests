@@ -3,7 +3,7 @@ import decoys {
   build_panel,
 }
 import random
-import ./model { World, name_a_decoy, number, random_question, random_world }
+import ./model { World, name_a_decoy, name_some_decoys, number, random_question, random_world }
 
 pub fn check_panel(world: World, question: Question, panel: Panel) {
   answer = number(question.answer)
@@ -185,7 +185,7 @@ pub const few_steps = 12
 
 // In a plain world only the bands and the limits matter, and there the limits are never blamed for
 // a question that could have been filled. In a hurried one, each question has only a few steps.
-fn check_batch(seed: Int, is_plain: Bool, is_hurried: Bool) {
+fn check_batch(seed: Int, is_plain: Bool, is_hurried: Bool, is_naming: Bool) {
   var rng = random.new(seed)
   var world = random_world(edit rng, 7)
   var questions = List.filled_by(rng.below(6), _ => random_question(edit rng, world, 3))
@@ -199,6 +199,8 @@ fn check_batch(seed: Int, is_plain: Bool, is_hurried: Bool) {
   if is_hurried {
     for edit question in questions { question.max_steps = rng.below(few_steps) }
   }
+
+  if is_naming { name_some_decoys(edit rng, world, edit questions) }
 
   outcomes = build_batch(world.bank(), questions, seed, ReuseLimits { by_item })
   expect outcomes.size == questions.size
@@ -237,26 +239,33 @@ fn check_batch(seed: Int, is_plain: Bool, is_hurried: Bool) {
 }
 
 test "a batch is fair, keeps its limits and reports true obstacles" (seed: Int, is_plain: Bool) {
-  check_batch(seed, is_plain, is_hurried: each(false, true))
+  check_batch(seed, is_plain, is_hurried: each(false, true), is_naming: each(false, true))
 }
 
 test "the same holds in 4,000 fixed batches" {
-  for seed in 0..4_000 { check_batch(seed, seed % 2 == 0, is_hurried: false) }
+  is_naming = each(false, true)
+  for seed in 0..4_000 {
+    check_batch(seed, seed % 2 == 0, is_hurried: false, is_naming)
+  }
 }
 
 test "the same holds in 4,000 fixed batches whose searches have few steps" {
-  for seed in 0..4_000 { check_batch(seed, seed % 2 == 0, is_hurried: true) }
+  is_naming = each(false, true)
+  for seed in 0..4_000 {
+    check_batch(seed, seed % 2 == 0, is_hurried: true, is_naming)
+  }
 }
 
 // A batch that's too large for the model, and so tight that chains of swaps are common. Some items
 // have no limit. The package panics if a swap would leave a panel unfair.
-fn check_crowded_batch(seed: Int) {
+fn check_crowded_batch(seed: Int, is_naming: Bool) {
   var rng = random.new(seed)
   world = random_world(edit rng, 16)
   bank = world.bank()
-  questions = List.filled_by(12, _ => random_question(edit rng, world, 3))
+  var questions = List.filled_by(12, _ => random_question(edit rng, world, 3))
   limited = bank.items.filter(_ => rng.chance(0.9))
   reuse = ReuseLimits { by_item: Map.of(limited, item => (item, Size(rng.between(1, 2)))) }
+  if is_naming { name_some_decoys(edit rng, world, edit questions) }
 
   // The questions are added one at a time, to see what each does to those before it.
   var before = List<Outcome>()
@@ -276,7 +285,8 @@ fn check_crowded_batch(seed: Int) {
 }
 
 test "a later question never costs an earlier one its panel, and changes nothing unless it's filled" {
-  for seed in 0..300 { check_crowded_batch(seed) }
+  is_naming = each(false, true)
+  for seed in 0..300 { check_crowded_batch(seed, is_naming) }
 }
 
 // Work that's wasted on a search shows as an `:out_of_steps`, since each question has few steps.
@@ -331,6 +341,7 @@ pub fn is_one_swap_away(
 
 test "whatever the rules, the limits aren't blamed for a question that one swap would fill" {
   is_hurried = each(false, true)
+  is_naming = each(false, true)
   for seed in 0..3_000 {
     var rng = random.new(seed)
     world = random_world(edit rng, 10)
@@ -340,6 +351,8 @@ test "whatever the rules, the limits aren't blamed for a question that one swap 
     if is_hurried {
       for edit question in questions { question.max_steps = rng.below(few_steps) }
     }
+
+    if is_naming { name_some_decoys(edit rng, world, edit questions) }
 
     for asked in 1..=questions.size {
       outcomes = build_batch(bank, questions[..asked], seed, ReuseLimits { each_item: limit })

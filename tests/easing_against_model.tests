@@ -4,7 +4,8 @@ import ./against_model {
   can_fill, check_giving_up, check_obstacle, check_panel, few_steps, is_one_swap_away, kind_of,
 }
 import ./model {
-  World, allowed_lows, by_hand, name_a_decoy, number, random_hard_question, random_world,
+  World, allowed_lows, by_hand, name_a_decoy, name_some_decoys, number, random_hard_question,
+  random_world,
 }
 
 // The question in the band that its outcome reports.
@@ -104,7 +105,7 @@ fn scores(world: World, answer: Int, items: [Int]) -> List<(Int, Int)> {
 }
 
 // In a plain world only the bands and the limits matter. In a hurried one, steps are few.
-fn check_batch(seed: Int, is_plain: Bool, is_hurried: Bool) {
+fn check_batch(seed: Int, is_plain: Bool, is_hurried: Bool, is_naming: Bool) {
   var rng = random.new(seed)
   var world = random_world(edit rng, 7)
   if is_plain { world = World { ..world, equivalents: [], traits: [] } }
@@ -117,6 +118,8 @@ fn check_batch(seed: Int, is_plain: Bool, is_hurried: Bool) {
 
   limits = List.filled_by(world.size, _ => [0, 1, 1, 1, 2][rng.below(5)])
   by_item = Map.of_pairs(List.filled_by(world.size, item => ("{item}", Size(limits[item]))))
+  if is_naming { name_some_decoys(edit rng, world, edit questions) }
+
   outcomes = build_batch(world.bank(), questions, seed, ReuseLimits { by_item })
   expect outcomes.size == questions.size
 
@@ -151,21 +154,23 @@ test "an eased batch is fair, keeps its limits and gives true obstacles" (
   seed: Int,
   is_plain: Bool,
 ) {
-  check_batch(seed, is_plain, is_hurried: each(false, true))
+  check_batch(seed, is_plain, is_hurried: each(false, true), is_naming: each(false, true))
 }
 
 test "the same holds in 4,000 fixed batches" {
   is_hurried = each(false, true)
-  for seed in 0..4_000 { check_batch(seed, seed % 2 == 0, is_hurried) }
+  is_naming = each(false, true)
+  for seed in 0..4_000 { check_batch(seed, seed % 2 == 0, is_hurried, is_naming) }
 }
 
 // This is too large for the model's `can_fill`, and so tight that swaps are common.
 data Crowd { world: World, questions: List<Question>, limit: Size, seed: Int }
 
-fn random_crowd(seed: Int) -> Crowd {
+fn random_crowd(seed: Int, is_naming: Bool) -> Crowd {
   var rng = random.new(seed)
   world = random_world(edit rng, 12)
-  questions = List.filled_by(10, _ => random_hard_question(edit rng, world, 3))
+  var questions = List.filled_by(10, _ => random_hard_question(edit rng, world, 3))
+  if is_naming { name_some_decoys(edit rng, world, edit questions) }
   Crowd { world, questions, limit: rng.between(1, 2), seed }
 }
 
@@ -176,8 +181,9 @@ fn Crowd.build(self, count: Size) -> List<Outcome> {
 }
 
 test "easing a question costs no other its panel or its band, and if it fails changes nothing" {
+  is_naming = each(false, true)
   for seed in 0..500 {
-    crowd = random_crowd(seed)
+    crowd = random_crowd(seed, is_naming)
     var before = crowd.build(0)
     for eased in 0..crowd.questions.size {
       after = crowd.build(eased + 1)
@@ -197,9 +203,10 @@ test "easing a question costs no other its panel or its band, and if it fails ch
 }
 
 test "whatever the rules, a question isn't eased past a low that one swap would fill" {
+  is_naming = each(false, true)
   var compared = 0
   for seed in 0..1_000 {
-    crowd = random_crowd(seed)
+    crowd = random_crowd(seed, is_naming)
     outcomes = crowd.build(crowd.questions.size)
     for at, question in crowd.questions {
       (stopped, obstacle) = stop_of(question, outcomes[at]) else continue

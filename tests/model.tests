@@ -62,6 +62,12 @@ pub fn name_a_decoy(edit rng: random.Rng, world: World, edit question: Question)
   question.includes = "{rng.below(world.size)}"
 }
 
+pub fn name_some_decoys(edit rng: random.Rng, world: World, edit questions: [Question]) {
+  for edit question in questions {
+    if rng.chance(0.5) { name_a_decoy(edit rng, world, edit question) }
+  }
+}
+
 pub fn number(item: Str) -> Int { item.to_int() else panic("an item is named by its number") }
 
 fn look_up(a: Str, b: Str, rows: List<List<Percent>>) -> Percent { rows[number(a)][number(b)] }

@@ -1,6 +1,6 @@
-import decoys { Band, Panel, Question, Unfilled, build_batch, build_panel }
+import decoys { Band, Panel, Question, ReuseLimits, Unfilled, build_batch, build_panel }
 import json
-import ./helpers { ask, bank_of, by_number, decoys_in, lettered, letters, said }
+import ./helpers { ask, bank_of, by_number, decoys_in, lettered, letters, said, said_with_limit }
 
 const spread = "10 50 55 62"
 
@@ -163,4 +163,58 @@ test "a panel that was saved before decoys could be named opens as before, and i
     + "}"
   panel = json.decode<Panel>(saved)
   expect reasons_in(panel) == ["62: 88% like the answer"] and json.encode(panel) == saved
+}
+
+const at_limit = `no panel for "50": it needs an item that's at its reuse limit: `
+
+test "a named decoy counts toward its limit, and a panel never gives one up" {
+  questions = [naming("55", 1), each(naming("55", 1), ask("50", 1, 90))]
+  expect said_with_limit(bank_of(spread, by_number), questions, each(0..20))
+    == ["55", at_limit + "55"]
+}
+
+test "naming an item doesn't lift its ban, however far the question eases" {
+  question = Question { ..at_any_margin(naming("10", 2)), eases_to: each(none, some(0)) }
+  reuse = ReuseLimits { by_item: Map.of_pairs([("10", 0)]) }
+  expect build_batch(bank_of(spread, by_number), [question], 0, reuse)[0]
+    is :unfilled(Unfilled { obstacle: :reuse_limit(["10"], 0), .. })
+}
+
+test "an earlier panel that happened to pick an item swaps it away for a question that names it" {
+  questions = [ask("50", 1, 85), naming("55", 1)]
+  expect said_with_limit(bank_of(spread, by_number), questions, each(0..20)) == ["62", "55"]
+}
+
+test "an earlier panel that can't do without an item keeps it from a question that names it" {
+  questions = [ask("50", 1, 90), naming("55", 1)]
+  expect said_with_limit(bank_of(spread, by_number), questions, each(0..20))
+    == ["55", at_limit + "55"]
+}
+
+test "a chain that frees a named decoy may take an item that its question would have liked" {
+  // Freeing 20 takes two swaps, which end at 40. The last question likes that better than 44.
+  var bank = bank_of("20 25 30 35 40 42 44", by_number)
+  for (answer, mistaken) in [("25", "20"), ("35", "30"), ("42", "40")] {
+    bank.report_confusion(answer, mistaken)
+  }
+
+  questions = [ask("25", 1, 95), ask("35", 1, 95), at_any_margin(naming("20", 2, "42"))]
+  reuse = ReuseLimits { each_item: 1, by_item: Map.of_pairs([("35", 0)]) }
+  outcomes = build_batch(bank, questions, each(0..20), reuse)
+  expect outcomes[2] is :filled(panel) and decoys_in(panel) == "20 44"
+}
+
+test "a named decoy that can't be freed is listed alone, and one that can is listed first" {
+  // The first panel has 55. The second has 10, which it can swap for 30 in the wider band.
+  var bank = bank_of("10 15 30 50 55", by_number)
+  bank.report_confusion("15", "10")
+  (low, listed) = each((95, "10"), (85, "10, 55"))
+  questions = [ask("50", 1, 90), ask("15", 1, low), at_any_margin(naming("10", 2))]
+  expect said_with_limit(bank, questions, each(0..20)) == ["55", "10", at_limit + listed]
+}
+
+test "no steps are spent on trying to free a decoy that an earlier question named" {
+  bank = bank_of("10 45 46 47 48 49 50 51 52 53 54", by_number)
+  questions = List.filled(2, Question { ..at_any_margin(naming("10", 2)), max_steps: 2 })
+  expect said_with_limit(bank, questions, each(0..20))[1] == at_limit + "10"
 }
