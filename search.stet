@@ -40,10 +40,14 @@ internal fn rank(rules: Rules, take candidates: List<Id>, edit rng: random.Rng) 
 // Puts the named decoy ahead of the candidates that could join it. This comes after they're ranked,
 // so that naming one doesn't change the order of the others.
 internal fn around_named(rules: Rules, candidates: [Id]) -> List<Id> {
-  claim if rules.has_candidates(candidates) { rules.has_possible_decoys(result) }
+  proved require rules.has_candidates(candidates)
+  claim rules.has_possible_decoys(result)
 
   named = rules.named else return copy candidates
-  [named] + candidates.filter(item => item != named and not rules.is_displaced(item))
+  others = candidates.filter(item => item != named and not rules.is_displaced(item))
+  proof lists_each_candidate_once(rules, candidates)
+  proof counts_possible_decoys(rules, [named] + others)
+  [named] + others
 }
 
 // How many sets of decoys a search may try, and how many it has.
@@ -62,6 +66,10 @@ internal fn Steps.take_one(edit self) -> Bool {
 internal fn find_with_all_steps(rules: Rules, candidates: [Id]) -> List<Id> fails Obstacle {
   claim if fails Obstacle(obstacle) and rules.has_possible_decoys(candidates) {
     rules.has_true_facts(obstacle)
+  }
+
+  claim if rules.lacks_named(candidates) {
+    fails Obstacle(obstacle) and rules.has_true_facts(obstacle)
   }
 
   claim if fails :out_of_steps(limit, _) { limit == rules.question.max_steps }
@@ -194,6 +202,10 @@ fn shortage(rules: Rules, candidates: [Id]) -> Obstacle? {
     rules.has_true_facts(obstacle)
   }
 
+  claim if rules.lacks_named(candidates) {
+    result is some(obstacle) and rules.has_true_facts(obstacle)
+  }
+
   claim result is not some(:out_of_steps(_, _))
 
   if rules.named is some(named) {
@@ -217,4 +229,43 @@ fn shortage(rules: Rules, candidates: [Id]) -> Obstacle? {
   } else {
     :too_many_equivalents(distinct, needed)
   }
+}
+
+// A list that has every candidate, and is no longer than their number, has room for nothing else.
+proof fn lists_each_candidate_once(rules: Rules, candidates: [Id]) {
+  require rules.has_candidates(candidates)
+  claim candidates.all_distinct(item => item)
+  claim every item in candidates {
+    item < rules.bank.items.size
+      and promises.is_candidate(rules.bank, rules.question, rules.low, rules.answer, item)
+  }
+
+  wanted = range_list(0, rules.bank.items.size).filter(
+    item => promises.is_candidate(rules.bank, rules.question, rules.low, rules.answer, item)
+  )
+
+  pigeonhole(wanted, item => item, candidates)
+}
+
+proof fn counts_possible_decoys(rules: Rules, items: [Id]) {
+  require items.all_distinct(item => item)
+  require every item in items { item < rules.bank.items.size }
+  require every item in 0..rules.bank.items.size {
+    items.has(item)
+      == promises.could_be_decoy(rules.bank, rules.question, rules.low, rules.answer, item)
+  }
+
+  claim rules.has_possible_decoys(items)
+
+  wanted = range_list(0, rules.bank.items.size).filter(
+    item => promises.could_be_decoy(rules.bank, rules.question, rules.low, rules.answer, item)
+  )
+
+  prove items.size <= wanted.size by {
+    prove every item in 0..rules.bank.items.size { items.has(item) == wanted.has(item) }
+    prove every item in items { wanted.has(item) }
+    pigeonhole(items, item => item, wanted)
+  }
+
+  pigeonhole(wanted, item => item, items)
 }
