@@ -71,12 +71,36 @@ fn is_quick_to_ease() -> Bool {
   outcomes.all(outcome => outcome is :filled(_)) and with_easing <= without * 6
 }
 
+// Each word is named by two questions, and has room for one. By then, many have been picked for
+// earlier panels, which have to swap them away.
+fn gives_named_decoys() -> Bool {
+  bank = Bank(invent_words(20_000), words.by_spelling, traits: [words.length()])
+  questions = List.filled_by(1_000, at => Question {
+    answer: bank.items[at],
+    band: Band { low: 35, high: 70 },
+    includes: bank.items[1_000 + at / 2],
+    eases_to: 0,
+  })
+
+  start = Clock.monotonic()
+  var filled = 0
+  for at, outcome in build_batch(bank, questions, 1, ReuseLimits { each_item: 1 }) {
+    :filled(panel) = outcome else continue
+    filled += 1
+    if not panel.decoys.any(decoy => decoy.item == questions[at].includes) { return false }
+  }
+
+  elapsed = Clock.monotonic() - start
+  Console.print("{filled} of {questions.size} questions got their named decoy in {elapsed}")
+  filled == 500
+}
+
 fn main() -> u8 {
   is_roomy_filled = fill(20_000, 1_000, 3) == 1_000
   is_wide_filled = fill(5_000, 200, 9) >= 195
 
   // Here every word is needed, and then there are none left for the other questions.
   is_tight_filled = fill(1_500, 1_500, 3) >= 495
-  are_filled = is_roomy_filled and is_wide_filled and is_tight_filled
+  are_filled = is_roomy_filled and is_wide_filled and is_tight_filled and gives_named_decoys()
   if are_filled and is_quick_when_full() and is_quick_to_ease() { 0 } else { 1 }
 }
