@@ -56,6 +56,7 @@ a panel's `choices`, which are shuffled. The same arguments always give the same
 |-|-|-|
 | `answer` | | The correct item. |
 | `band` | | Each decoy's resemblance to the answer (see Learning) is at least `low`, and its similarity is at most `high`. Higher is harder. |
+| `includes` | none | An item that has to be one of the decoys (see Naming a decoy). |
 | `eases_to` | none | If the band can't be filled, its `low` may come down as far as this (see Easing). |
 | `caps_resemblance` | false | The resemblance has to be at most `high` too. Set it for a graded test, where no decoy should fool people too often. |
 | `decoy_count` | 3 | How many decoys to find. |
@@ -73,6 +74,7 @@ first, but their panels swap decoys to make room for later ones.
 
 | Obstacle | What stopped the panel |
 |-|-|
+| `:named_equivalent(item)` | The item that the question `includes` is the answer, or means the same. |
 | `:too_few_in_band(found, needed)` | The band is too narrow for this answer. |
 | `:too_many_equivalents(distinct, needed)` | Too much of the band means the same as the answer, or as each other. |
 | `:giveaway(trait)` | No possible decoy shares this trait with the answer. |
@@ -88,6 +90,21 @@ take about 2 seconds. A question that the limits stop can cost far more, up to i
 batch that asks for thousands of panels more than they allow can take minutes. Asking for all of
 2,500 English words, with `length()` and a limit of 1, takes up to 2 minutes, depending on the band
 and the margin. In the band 60 to 85 with `eases_to: 20`, it takes about 6 minutes.
+
+## Naming a decoy
+To drill "except" against "accept", ask `Question { answer: "except", band, includes: "accept" }`.
+That item is one of the `decoy_count` decoys, and is shuffled in with the other choices. The rest are
+chosen around it, in their usual order. Its reason has `is_named`, and reads:
+
+    asked for by name; 66% like the answer; same length
+
+For that question it counts as in the band, whatever `low`, `high` and `caps_resemblance` say, so
+easing lowers the band only for the others. Every other rule applies to it, and if no fair panel has
+it, the question is unfilled. An item that isn't in the bank fails the whole call.
+
+It counts toward its reuse limit too. An earlier panel that happened to pick it swaps it away if it
+can, but no panel gives up a decoy that its own question named. Earlier questions still come first,
+so put those that name a decoy at the front of a batch with tight limits.
 
 ## Easing
 For a whole test that's as hard as possible, ask for a hard band, and give each question an
@@ -134,6 +151,8 @@ would panic. It's proved that nothing gets around that check, and that in what's
 - A panel has as many decoys as you asked for. Each has a resemblance of at least the band's `low`,
   and a similarity of at most its `high`. With `caps_resemblance`, its resemblance is at most that too.
   For an eased panel, `low` is its `used_low`, which is below the question's, and at least `eases_to`.
+  Only the decoy that a question names may be outside the band.
+- A panel has the decoy that its question names, whatever was swapped or eased.
 - The answer is neither the odd one out nor the obvious center, by similarity within `margin`, and
   with `balances_traits`, by shared traits.
 - No item is a decoy in more of a batch's panels than its limit.
@@ -144,12 +163,14 @@ These are proved too:
 - A bank is refused only for a duplicate or unknown item, and a batch only for an unknown one.
 - Each question has one outcome, and a panel's choices are its answer and its decoys, once each.
 - Every field of a decoy's reason is true. It names just the traits whose value is the answer's, but
-  no proof says that a trait's name describes it.
+  no proof says that a trait's name describes it. `is_named` is set just if the panel's own question
+  named that decoy. That the reason then reads `asked for by name` is only tested.
 - `:too_few_in_band` has the band's true size. With `:too_many_equivalents`, the band does have
   enough items. With `:giveaway`, no possible decoy shares the trait that it names.
   `:reuse_limit` lists at most 20 items. For an easing, the band in these is the one a point above
   `used_low`. For an unfilled question it's the widest allowed, and `eased_to` is set just if that's
-  wider than its own.
+  wider than its own. A named decoy counts as in the band, and an item that can't share a panel with
+  it isn't a possible decoy. With `:named_equivalent`, the named item does mean the same as the answer.
 - When questions are eased, each panel that's already filled stays filled, in the same band.
 - An attempt to fill a panel that fails changes no panel's decoys and no item's count of uses, and
   one that succeeds leaves the filled panels filled.
@@ -169,7 +190,8 @@ traits in `words`, and in proved.stet with ones that read from any tables, which
 
 ## What's only tested
 The proofs would allow a package that filled no panels, and blamed `:conflicting_traits` for it.
-These are tested against a brute-force model on thousands of small cases:
+These are tested against a brute-force model on thousands of small cases. Questions name decoys in
+some of them, except in the tests of unusable room, of learning and of which decoys come first:
 - A lone panel is filled whenever a fair one exists, unless the search runs out of steps. A search
   tries no set of decoys twice.
 - `:conflicting_traits`, `:unbalanced` and `:reuse_limit` are true, and so is the `distinct` of
@@ -192,7 +214,8 @@ On invented words, it's tested that picking the choice most like the others, or 
 45% of default panels, and that what a reason calls the same is so, for each trait in `words`.
 
 Examples test that a search which runs out of steps is reported as that. They also test the wording
-of reasons, obstacles, easings and problems, saving as JSON, the shuffling, the measures in `words`, and that
-course-sized batches are filled. test/large.stet prints how long those take, and checks two times:
-that a batch which runs out of room takes at most six times as long as it does with no limits, and
-one that eases at most six times as long as it does without. Memory is measured only by hand.
+of reasons, obstacles, easings and problems, saving as JSON, the shuffling, the measures in `words`,
+that naming a decoy leaves the others in their order, and that course-sized batches are filled.
+test/large.stet prints how long those take, and checks two times: that a batch which runs out of room
+takes at most six times as long as it does with no limits, and one that eases at most six times as
+long as it does without. Memory is measured only by hand.
