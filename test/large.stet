@@ -79,7 +79,7 @@ fn gives_named_decoys() -> Bool {
     answer: bank.items[at],
     band: Band { low: 35, high: 70 },
     includes: bank.items[1_000 + at / 2],
-    eases_to: 0,
+    eases_to: 30,
   })
 
   start = Clock.monotonic()
