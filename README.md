@@ -157,36 +157,45 @@ would panic. It's proved that nothing gets around that check, and that in what's
   with `balances_traits`, by shared traits.
 - No item is a decoy in more of a batch's panels than its limit.
 
-These are proved too:
+These are proved too, of panels and batches:
+- Each question has one outcome, and a panel's choices are its answer and its decoys, once each.
+- Every field of a decoy's reason is true. It lists just the traits that the decoy shares with the
+  answer, and `is_named` is set just if the panel's own question named that decoy.
+- When questions are eased, each panel that's already filled stays filled, in the same band.
+- A try at filling a question never takes away another's panel. If it fails, it changes no panel's
+  decoys, and uses nothing up.
+
+Of obstacles:
+- With `:named_equivalent`, the named item does mean the same as the answer.
+- `:too_few_in_band` gives the band's true size, counting a named decoy. With
+  `:too_many_equivalents`, the band does have enough items.
+- With `:giveaway`, no possible decoy shares that trait with the answer. An item that can't share a
+  panel with the named decoy isn't a possible one.
+- `:reuse_limit` lists at most 20 items.
+- An easing's obstacle is about the band one point above `used_low`. An unfilled question's is about
+  the widest band that it allows, and `eased_to` is set just if that's wider than its own.
+
+Of the bank and its learning:
 - A bank keeps the items, the similarity and the traits that you gave it, and starts with no
   tallies. Items are equivalent if they're in one set or in sets that overlap, and not otherwise.
 - A bank is refused only for a duplicate or unknown item, and a batch only for an unknown one.
-- Each question has one outcome, and a panel's choices are its answer and its decoys, once each.
-- Every field of a decoy's reason is true. It names just the traits whose value is the answer's, but
-  no proof says that a trait's name describes it. `is_named` is set just if the panel's own question
-  named that decoy. That the reason then reads `asked for by name` is only tested.
-- `:too_few_in_band` has the band's true size. With `:too_many_equivalents`, the band does have
-  enough items. With `:giveaway`, no possible decoy shares the trait that it names.
-  `:reuse_limit` lists at most 20 items. For an easing, the band in these is the one a point above
-  `used_low`. For an unfilled question it's the widest allowed, and `eased_to` is set just if that's
-  wider than its own. A named decoy counts as in the band, and an item that can't share a panel with
-  it isn't a possible decoy. With `:named_equivalent`, the named item does mean the same as the answer.
-- When questions are eased, each panel that's already filled stays filled, in the same band.
-- An attempt to fill a panel that fails changes no panel's decoys and no item's count of uses, and
-  one that succeeds leaves the filled panels filled.
 - Resemblance follows the formula above, rounded down.
-- Without `caps_resemblance`, a set of decoys that's fair stays fair whatever the bank learns, until
-  a decoy that had been picked is passed over. Even then, one whose similarity is in the band stays
-  in it. That the package then accepts and finds those decoys is only tested.
+- Without `caps_resemblance`, learning can make a fair set of decoys unfair in just one way: a decoy
+  that had been picked is passed over. Even then, one whose similarity is in the band stays in it.
 - `learn`, `report_confusion` and `report_pick` add just what was reported to the tallies, and change
-  nothing else. If they fail, they change nothing at all. `history` names only the bank's items, and
-  its tallies add up to the bank's counts.
-- Those three are refused only for an unknown item, an item confused with itself, a pick that isn't
-  one of the panel's choices, or when the bank has a count that's about to pass 2^56.
+  nothing else. If they fail, they change nothing at all. They fail only for an unknown item, an item
+  confused with itself, a pick that isn't one of the panel's choices, or when the bank has a count
+  that's about to pass 2^56.
+- `history` names only the bank's items, and its tallies add up to the bank's counts.
 
-promises.stet states the rules for panels, and bank.stet and learning.stet state the rest. The proofs
-cover calls that return, so they don't rule out a panic. They're checked with the similarity and the
-traits in `words`, and in proved.stet with ones that read from any tables, which stand for yours.
+No proof says that a panel is found when a fair one exists, that a question is eased no further than
+it has to be, or that the choices are well shuffled. Nor does one cover wording, such as `asked for
+by name`, or whether a trait's name describes it. The next section says how those are tested. The
+proofs cover calls that return, so they don't rule out a panic.
+
+promises.stet states the rules for panels, and bank.stet and learning.stet state the rest. They're
+proved with the similarity and the traits in `words`, and in proved.stet with ones that read from any
+tables, which stand for yours.
 
 ## What's only tested
 The proofs would allow a package that filled no panels, and blamed `:conflicting_traits` for it.
