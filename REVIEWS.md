@@ -55,3 +55,77 @@ These follow the rules as they're written, but could hurt a user.
    naming "correct" for "starboard" is refused, since it "means the same as the answer".
 6. **`:reuse_limit` can stop a question that rebuilding earlier panels would fill.** That was so for
    about 1 in 160 of those obstacles in the small batches, and never where only bands mattered.
+
+## 2027-01-09, a second look, at 4d2b3ed
+One more bug, also about time. No wrong answer and no panic turned up. The code hasn't changed since
+the review above, so its bug stands.
+
+### What I tried
+- Items that cost more to compare: 4,500 real sentences, a phrasebook, and made-up meaning vectors.
+- Up to six traits at once over 16,000 real words, with 1 to 4 decoys, and guessing by traits.
+- 300 rounds of drilling, with each panel saved as JSON, and the history reloaded into a new bank
+  every 50 rounds. The new bank always gave the same batch. Counts of 2^56 were refused cleanly.
+- The shuffling, over 16,000 seeds. It was even, with no tie between neighboring seeds or questions.
+- Limits without easing, 10,000 banned items, one answer asked 500 times, and one test for a class
+  of 30. None took over 13 s.
+- Eight tasks building from one bank, and `stet release` of the package and of a program that uses it.
+
+Real words and sentences are from the comments and docstrings of Python's standard library. Times are
+from an optimized build, with up to four runs at once on four cores.
+
+### Bug: easing by meaning takes minutes, with no limits and only four decoys
+**Input.** The items are `invent_words(1_000)` from test/large.stet, in 20 topics. The similarity is
+README.md's `by_meaning(_, _, vectors)`: 100 times the dot product, clamped to 0 to 100. Its vectors are:
+
+```stet
+fn noise(edit rng: random.Rng) -> List<F64> { List.filled_by(768, _ => rng.float() - 0.5) }
+
+var rng = random.new(1), vectors = Map<Text, List<F64>>()
+common = noise(edit rng)
+topics = List.filled_by(20, _ => noise(edit rng))
+for at, item in items {
+  own = noise(edit rng)
+  spread = 0.4 + 0.9 * F64(at) / 1000.0
+  vector = List.filled_by(768, i => 0.5 * common[i] + topics[at % 20][i] + spread * own[i])
+  var squares = 0.0
+  for x in vector { squares += x * x }
+  vectors[item] = vector.map(x => x / squares.sqrt())
+}
+```
+Ask for every item, in the band 70 to 90 with `eases_to: 20` and four decoys. The seed is 1, and there
+are no traits or limits. It took **178 s**, and 173 s with vectors from another seed.
+
+**The right answer** is the same panels in seconds. A caller who first puts every pair's similarity in
+a table gets identical outcomes in 8 s, counting the time to fill it. README.md gives 4 seconds for
+1,000 eased questions by spelling, and apart from limits, warns only of "many decoys", such as nine.
+
+| Bank | Decoys | Time | From a table |
+|-|-|-|-|
+| 1,000 vectors | 3 | 19 s | 1 s |
+| 1,000 vectors | 4 | 178 s | 8 s |
+| 1,000 vectors | 5 | stopped after 500 s | 29 s |
+| 204 sentences | 3 | 13 s | 0.3 s |
+| 204 sentences | 4 | 29 s | 0.4 s |
+
+The last two use `words.by_spelling`, easing from the band 60 to 85 down to 20. Each W of
+`invent_words(100)` is put in "Could you tell me the way to the nearest W, please?" and in "I am sorry,
+but I have lost my W on the train.". The other four are one-offs, such as "Could you tell me what time
+it is, please?". Real docstrings, which have few such families, never took over 9 s. I had no real
+meaning vectors to try.
+
+### For the owner to decide
+These follow the rules as they're written, but could hurt a user.
+1. **Declaring a trait makes the decoys point to the answer.** The answer always has a partner with
+   its value, and most decoys don't. Over 2,500 real words with `words.length()`, as in README.md's
+   example, guessing among the choices that share a length was right 46% of the time in the band 0 to
+   30, 42% in 35 to 70, and 36% in 60 to 85. With no trait declared, the same guess won 21 to 25%.
+   `balances_traits` was on. README.md gives only the 30% for guessing by similarity.
+2. **Learning freezes a question's decoys, on mistakes that mean nothing.** One pick puts a decoy ahead
+   of all that were never picked, and takes 97 passes to wear off. I drilled 100 of 2,500 real words in
+   the band 35 to 70, with a new seed each round, and a learner who guesses at random one time in five.
+   In rounds 101 to 150, a question showed 3.5 different decoys on average. With no learning, 50 rounds
+   show 63. So the choices can be memorized, and a decoy that would really fool people isn't tried.
+3. **A decoy can look just like the answer.** Add "light " to 2,500 real words, and ask for "light" in
+   the band 60 to 85. Both are among the choices for 23 seeds in 100. A carriage return, a soft hyphen
+   or a byte order mark does the same, and merged word lists often have those. The bank refuses two
+   encodings of one accent for this very reason.
