@@ -1,12 +1,7 @@
 # Notes
 
 ## Open questions about the spec
-- **Should a teacher be able to name a decoy that breaks a rule other than the band?** Here they
-  can't. One that means the same as the answer, or is the answer, leaves the question unfilled. No
-  older obstacle would be true of that, so it has a new one, `:named_equivalent`.
-- **Should a named decoy come before an earlier question that only happened to pick it?** Here it
-  doesn't. The earlier panel swaps it away if it can, and otherwise the question that named it gets
-  `:reuse_limit`, since earlier questions come first.
+None.
 
 ## Rules that must always hold
 1. No decoy means the same as the answer, or as another decoy.
@@ -67,6 +62,8 @@
 - A question that isn't filled uses up nothing, and changes no other panel's decoys.
 - `:reuse_limit` lists its items in the order that they'd be tried as decoys, so a named one is
   first. If no swap can free the named one, it's listed alone.
+- A named decoy obeys every rule but the band, and earlier questions come before one that names a
+  decoy, even if they only happened to pick it.
 - A named decoy counts toward the band's size in an obstacle, once. An item that can't share a panel
   with it isn't a possible decoy, for `:giveaway` or `:reuse_limit`. That's any of its equivalents,
   and if the question has one decoy, every other item.
