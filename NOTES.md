@@ -25,10 +25,10 @@ None.
 11. An eased panel keeps every rule of a panel, at the `low` that it reports.
 12. A question that names a decoy never gets a panel without it.
 13. A reason says `asked for by name` just when that panel's question named that decoy.
+14. No two choices differ only in spacing, in the invisible characters that README.md lists, or in how
+    an accent is encoded.
 
 ## Other rules that a user would notice
-- Items are compared exactly, so "Essen" and "essen" are two items. Two that differ only in how an
-  accent is encoded are refused as duplicates.
 - How an accent is encoded makes no difference to the measures in `words`.
 - Sets of equivalents that overlap merge. Given big/large and large/huge, "huge" is never a decoy
   for "big", even if "large" has two meanings.

@@ -42,6 +42,12 @@ both orders: the band puts the answer first, but `margin` compares all the choic
 It can carry data of yours, as in `by_meaning(_, _, vectors)`. Sets of equivalents that overlap are
 merged.
 
+Two items that would look the same are refused as duplicates, and the `Problem` names the later one.
+They're compared without the invisible U+00AD, U+200B, U+200E, U+200F, U+2060 and U+FEFF, without white
+space at either end, with each run of it inside as one space, and however their accents are encoded.
+That's as far as it goes: capitals, the joiners U+200C and U+200D, and similar letters from different
+scripts still make different items. An accepted item is looked up and shown exactly as you gave it.
+
 A `Trait { name, value_of }` is something that a learner can see, and two items share it if
 `value_of` gives them the same text. `words` has `length(step)`, `word_count()` and
 `capitalization()`, which looks only at the first character. `length` is named "length range" in

@@ -127,22 +127,38 @@ fn index_items(items: [Text]) -> Map<Text, Id> {
   for id, item in items {
     invariant all_look_different(items[..id])
     invariant every form: Text {
-      seen.has(form) == any earlier in items[..id] { unicode.nfc(earlier) == form }
+      seen.has(form) == any earlier in items[..id] { appearance(earlier) == form }
     }
 
     invariant is_index_of(ids, items[..id])
 
-    // An accented letter can be encoded in two ways, which would look like the same choice twice.
-    if ids.has(item) or not seen.add(unicode.nfc(item)) { fail Problem.duplicate_item(item) }
+    if ids.has(item) or not seen.add(appearance(item)) { fail Problem.duplicate_item(item) }
     ids[item] = id
   }
 
   ids
 }
 
+// Two items with the same appearance would look like one choice shown twice. Accents are composed
+// last, since an invisible character can keep one from its letter.
+fn appearance(item: Str) -> Text {
+  var visible = ""
+  for character in item.chars {
+    if not is_invisible(character) { visible.push_char(character) }
+  }
+
+  unicode.nfc(unicode.words(visible).join(" "))
+}
+
+// The joiners U+200C and U+200D aren't among these, since they change how their neighbors are
+// drawn.
+fn is_invisible(character: Char) -> Bool {
+  character is '\u{ad}' | '\u{200b}' | '\u{200e}' | '\u{200f}' | '\u{2060}' | '\u{feff}'
+}
+
 spec fn all_look_different(items: [Text]) -> Bool {
   every i in 0..items.size {
-    every j in 0..i { unicode.nfc(items[i]) != unicode.nfc(items[j]) }
+    every j in 0..i { appearance(items[i]) != appearance(items[j]) }
   }
 }
 

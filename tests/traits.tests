@@ -72,7 +72,10 @@ test "whatever a reason calls the same is the same, for each trait in words" {
   step = each(1..=7)
   traits = [words.length(step), words.word_count(), words.capitalization()]
   var rng = random.new(step), named = Set<Text>()
-  phrases = Set.of(List.filled_by(200, _ => random_phrase(edit rng))).keys()
+  drawn = List.filled_by(200, _ => random_phrase(edit rng))
+
+  // A bank refuses two phrases that differ only in their spacing.
+  phrases = Map.of(drawn, phrase => (phrase.words().list().join(" "), phrase)).values()
   bank = Bank(phrases, all_alike, traits: traits)
   for outcome in build_batch(bank, phrases.map(answer => ask(answer, 5)), step) {
     :filled(panel) = outcome else continue
