@@ -58,3 +58,13 @@ fn first_letter(item: Str) -> Text { item[..1] }
 pub fn lettered(items: Str) -> Bank {
   bank_of(items, by_number, traits: [Trait { name: "letter", value_of: first_letter }])
 }
+
+// The items "0" up to size - 1, which are all equally alike.
+pub fn flat_bank(size: Size, traits: [Trait] = []) -> Bank {
+  Bank(List.filled_by(size, n => "{n}"), all_alike, traits: traits)
+}
+
+// A question with the widest band, and the defaults for all else.
+pub fn ask_plainly(answer: Str, decoy_count: Size = 3) -> Question {
+  Question { answer, band: Band { low: 0, high: 100 }, decoy_count }
+}

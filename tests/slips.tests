@@ -1,0 +1,47 @@
+// Mistakes that are too rare to mean anything.
+
+import decoys { Bank, Panel, Tally, build_batch, build_panel }
+import random
+import ./helpers { ask_plainly, decoys_in, flat_bank }
+
+fn having_seen(picked: Size, passed: Size) -> Bank {
+  var bank = flat_bank(20)
+  bank.learn([Tally { answer: "0", decoy: "7", picked, passed }])
+  bank
+}
+
+fn panels_of(bank: Bank) -> List<Panel> {
+  List.filled_by(100, seed => build_panel(bank, ask_plainly("0", 1), seed))
+}
+
+test "a decoy comes first while its share is a tenth, and one more pass puts it with the rest" {
+  (picked, passed) = each<(Size, Size)>((1, 6), (3, 24))
+  expect panels_of(having_seen(picked, passed)).all(panel => decoys_in(panel) == "7")
+  expect panels_of(having_seen(picked, passed + 1)).map(decoys_in)
+    == panels_of(flat_bank(20)).map(decoys_in)
+}
+
+test "a slip still counts in its decoy's resemblance and reason" {
+  panel = try panels_of(having_seen(1, 7)).first_where(panel => decoys_in(panel) == "7")
+  expect "{panel.decoys[0].reason}"
+    == "50% like the answer; picked in 1 of 8 showings, so it counts as 54%"
+}
+
+test "a learner who guesses one time in five goes on seeing new decoys" {
+  var bank = flat_bank(200), rng = random.new(1), seen = Set<(Text, Text)>()
+  questions = bank.items[..100].map(answer => ask_plainly(answer))
+  for round in 1..=150 {
+    for outcome in build_batch(bank, questions, round) {
+      :filled(panel) = outcome else panic("it isn't filled")
+      bank.report_pick(
+        panel,
+        if rng.chance(0.2) { panel.choices[rng.below(4)] } else { panel.answer },
+      )
+      if round > 100 {
+        seen.extend(panel.decoys.map(decoy => (panel.answer, decoy.item)))
+      }
+    }
+  }
+
+  expect seen.size / questions.size >= 50
+}
