@@ -96,8 +96,12 @@ pub fn World.resemblance(self, answer: Int, decoy: Int) -> Int {
   @mean_showing(answer, decoy, @similarities[answer][decoy])
 }
 
-// How often a decoy fools people, in percent.
-pub fn World.pick_rate(self, answer: Int, decoy: Int) -> Int { @mean_showing(answer, decoy, 0) }
+// How often a decoy fools people, in percent. Under a tenth, it's as if it had never been picked.
+pub fn World.pick_rate(self, answer: Int, decoy: Int) -> Int {
+  picked = @confusions.count(pair => pair == (answer, decoy))
+  passed = @passes.count(pair => pair == (answer, decoy))
+  if 10 * picked < 3 + picked + passed { 0 } else { @mean_showing(answer, decoy, 0) }
+}
 
 // A confusion scores 100. Each pass scores `base`, and so do three showings that are thrown in.
 fn World.mean_showing(self, answer: Int, decoy: Int, base: Int) -> Int {

@@ -1,8 +1,9 @@
 // Mistakes that are too rare to mean anything.
 
-import decoys { Bank, Panel, Tally, build_batch, build_panel }
+import decoys { Band, Bank, Panel, Percent, Question, ReuseLimits, Tally, build_batch, build_panel }
 import random
 import ./helpers { ask_plainly, decoys_in, flat_bank }
+import ./model { World, name_some_decoys, random_question, random_world }
 
 fn having_seen(picked: Size, passed: Size) -> Bank {
   var bank = flat_bank(20)
@@ -44,4 +45,48 @@ test "a learner who guesses one time in five goes on seeing new decoys" {
   }
 
   expect seen.size / questions.size >= 50
+}
+
+// What learners would be shown.
+fn choices_of(bank: Bank, questions: [Question], seed: Int, limit: Size) -> List<List<Text>> {
+  build_batch(bank, questions, seed, ReuseLimits { each_item: limit })
+    .map(outcome => match outcome {
+      :filled(panel) => panel.choices
+      :unfilled(_) => List<Text>()
+    })
+}
+
+// From a similarity of 90 up, a share below a tenth adds nothing to the resemblance. So all that a
+// slip could change is the order of trying, in a question's own band, an eased one or a swap.
+test "slips make no difference to what's shown, unless they change a resemblance" {
+  for seed in 0..1_000 {
+    var rng = random.new(seed)
+    drawn = random_world(edit rng, 12)
+    world = World {
+      ..drawn,
+      similarities: drawn.similarities.map(row => row.map(_ => Percent(90 + rng.below(4)))),
+    }
+
+    var questions = List.filled_by(6, _ => Question {
+      ..random_question(edit rng, world, 3),
+      band: Band { low: 90 + rng.below(6), high: 100 },
+      eases_to: 90,
+    })
+
+    name_some_decoys(edit rng, world, edit questions)
+    bank = world.bank()
+    tallied = Set.of(bank.history().map(tally => (tally.answer, tally.decoy)))
+    var slipped = copy bank
+    for answer in bank.items {
+      for decoy in bank.items {
+        if answer == decoy or tallied.has((answer, decoy)) or rng.chance(0.5) { continue }
+
+        picked = rng.between(1, 4)
+        slipped.learn([Tally { answer, decoy, picked, passed: 9 * picked - 2 + rng.below(20) }])
+      }
+    }
+
+    limit = Size(rng.between(1, 3))
+    expect choices_of(slipped, questions, seed, limit) == choices_of(bank, questions, seed, limit)
+  }
 }
