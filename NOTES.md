@@ -38,8 +38,9 @@ None.
 - Confusions affect the band and the order in which decoys are tried. They make no difference to
   the odd one out or the center.
 - Right picks may rule out a panel that only a confusion made fair.
-- Apart from confusions, every item in a question's own band is as good as any other, and the seed
-  picks. In an eased band, that goes only for items with the same resemblance.
+- Apart from confusions with a share of at least a tenth, every item in a question's own band is as
+  good as any other, and the seed picks. In an eased band, that goes only for items with the same
+  resemblance, which a smaller share can still raise.
 - An eased panel that has to swap a decoy tries the others from the highest resemblance down.
 - In an eased band, as in any other, items with room are tried before swaps, and an item that would
   tilt a half-built panel is put off. So a panel may go without a better decoy that it could have had.

@@ -144,7 +144,9 @@ records the decoys that were passed over, so that a confusion can wear off. A ba
 so a decoy that fools people comes into harder bands, until its confusion wears off. It stays in the
 bands that it began in, except for questions with `caps_resemblance`. A confusion only wears off while
 its decoy is shown, so if all your questions have that, give the hardest a `high` of 100. Within a
-band, those that fool people most are tried first.
+band, those that fool people most are tried first, but only while `picked / (3 + picked + passed)` is
+at least a tenth. Below that, a decoy is ordered as if it had never been picked, so careless slips
+don't freeze a drill. Its resemblance and its reason still count them.
 
 Save `bank.history()` as JSON, and give it to a new bank's `learn`. If items have been dropped
 since, first leave out the tallies for which `bank.has` is false.

@@ -29,7 +29,7 @@ internal fn rank(rules: Rules, take candidates: List<Id>, edit rng: random.Rng) 
   claim is_permutation(result, old candidates)
 
   rng.shuffle(edit candidates)
-  candidates.sort_by_int(item => -rules.bank.counts(rules.answer, item).share_of(100))
+  candidates.sort_by_int(item => -rules.bank.counts(rules.answer, item).lead())
   if rules.is_eased() {
     candidates.sort_by_int(item => -rules.bank.resemblance(rules.answer, item))
   }
