@@ -2,25 +2,8 @@
 // that neither easing a batch nor finding it full takes much longer than filling it.
 
 import decoys { Band, Bank, Question, ReuseLimits, build_batch }
-import random
 import decoys/words
-
-fn invent_words(count: Size) -> List<Text> {
-  consonants = "bdfgklmnprst"
-  vowels = "aeiou"
-  var rng = random.new(1), invented = Set<Text>()
-  while invented.size < count {
-    var word = ""
-    for _ in 0..rng.between(2, 4) {
-      word.push(consonants[rng.below(consonants.size)])
-      word.push(vowels[rng.below(vowels.size)])
-    }
-
-    invented.add(word)
-  }
-
-  invented.keys()
-}
+import ./inputs { invent_words }
 
 // Returns how many panels were filled, when no word may be a decoy twice.
 fn fill(item_count: Size, question_count: Size, decoy_count: Size) -> Int {

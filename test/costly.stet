@@ -1,0 +1,42 @@
+// Checks that a similarity which is slow to work out doesn't make a batch much slower than it is
+// for a caller who first puts every pair in a table.
+
+import decoys { Band, Bank, Percent, Question, ReuseLimits, build_batch }
+import decoys/words
+import ./inputs { by_meaning, invent_vectors, invent_words, phrasebook }
+
+fn from_table(a: Str, b: Str, rows: Map<Text, Map<Text, Percent>>) -> Percent { rows[a][b] }
+
+// Asks for every item, as `shape` says.
+fn is_near_table(
+  title: Str,
+  items: List<Text>,
+  take similarity: fn(Str, Str) -> Percent,
+  shape: Question,
+  reuse: ReuseLimits = ReuseLimits {},
+) -> Bool {
+  questions = items.map(answer => Question { ..shape, answer })
+  start = Clock.monotonic()
+  rows = Map.of(items, a => (a, Map.of(items, b => (b, similarity(a, b)))))
+  expected = build_batch(Bank(items, from_table(_, _, rows)), questions, 1, reuse)
+  middle = Clock.monotonic()
+  outcomes = build_batch(Bank(items, similarity), questions, 1, reuse)
+  (tabled, direct) = (middle - start, Clock.monotonic() - middle)
+  Console.print("{title} took {direct}, and {tabled} from a table")
+  outcomes == expected and direct <= tabled * 6
+}
+
+fn easing(low: Percent, high: Percent, decoy_count: Size) -> Question {
+  Question { answer: "", band: Band { low, high }, eases_to: 20, decoy_count }
+}
+
+fn main() -> u8 {
+  items = invent_words(1_000)
+  vectors = invent_vectors(items)
+  results = [
+    is_near_table("1,000 vectors", items, by_meaning(_, _, vectors), easing(70, 90, 4)),
+    is_near_table("204 sentences", phrasebook(), words.by_spelling, easing(60, 85, 4)),
+  ]
+
+  if results.all(is_quick => is_quick) { 0 } else { 1 }
+}
