@@ -33,10 +33,30 @@ fn easing(low: Percent, high: Percent, decoy_count: Size) -> Question {
 fn main() -> u8 {
   items = invent_words(1_000)
   vectors = invent_vectors(items)
-  results = [
+  var results: List<Bool> = [
     is_near_table("1,000 vectors", items, by_meaning(_, _, vectors), easing(70, 90, 4)),
     is_near_table("204 sentences", phrasebook(), words.by_spelling, easing(60, 85, 4)),
   ]
+
+  // Whatever a batch spends its time on: long searches, easing or swaps.
+  few = invent_words(300)
+  few_vectors = invent_vectors(few)
+  for decoy_count in [3, 6] {
+    for (low, floor) in [(70, 15), (15, 15)] {
+      for each_item in [some(Size(decoy_count - 1)), none] {
+        limits = if each_item is none { "no limit" } else { "a tight limit" }
+        results.push(
+          is_near_table(
+            "{decoy_count} decoys from {low} down to {floor} with {limits}",
+            few,
+            by_meaning(_, _, copy few_vectors),
+            Question { ..easing(low, 90, decoy_count), eases_to: floor, max_steps: 5_000 },
+            ReuseLimits { each_item },
+          )
+        )
+      }
+    }
+  }
 
   if results.all(is_quick => is_quick) { 0 } else { 1 }
 }
