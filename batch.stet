@@ -5,6 +5,8 @@ part easing, reach, swaps
 import bitset { BitSet }
 import random
 import ./bank { Bank, Id, Percent }
+import ./draft { Draft }
+import ./memo { Memo }
 import ./obstacle { Obstacle, Unfilled }
 import ./panel { Easing, Panel }
 import ./plan { Plan, ReuseLimits }
@@ -27,7 +29,7 @@ internal fn build(
   claim if succeeds { promises.keeps_limits(bank, reuse, result) }
   claim succeeds == promises.names_only_items(bank, questions, reuse)
 
-  var batch = Batch { plan: Plan(bank, look_up(bank, questions), reuse), seed }
+  var batch = Batch { plan: Plan(bank, look_up(bank, questions), reuse), seed, memo: Memo(bank) }
   var obstacles = Map<Size, Obstacle>()
   spec start = batch.plan
   for at in 0..questions.size {
@@ -86,6 +88,7 @@ fn look_up(bank: Bank, questions: [Question]) -> List<Rules> {
 type Batch {
   plan: Plan,
   seed: Int,
+  memo: Memo,
   // For the panels that were asked to swap. As lists, these could take gigabytes.
   known_candidates: Map<Size, BitSet> = Map(),
   // What has been found to have too little room, since the plan last changed.
@@ -101,9 +104,10 @@ fn Batch.rng(self, at: Size, purpose: Purpose) -> random.Rng {
   random.stream(@seed, 2 * (at * rules.bank.items.size + rules.answer) + Int(purpose))
 }
 
-fn Batch.rank(self, at: Size, take candidates: List<Id>) -> List<Id> {
+fn Batch.rank(edit self, at: Size, take candidates: List<Id>) -> List<Id> {
   var rng = @rng(at, :choosing)
-  search.rank(@plan.rules[at], candidates, edit rng)
+  rules = @plan.rules[at]
+  search.rank(rules, candidates, edit rng, item => @memo.resemblance(rules.answer, item))
 }
 
 // A question's candidates, apart from those in `excluded`.
@@ -117,6 +121,16 @@ fn Batch.other_candidates(edit self, at: Size, excluded: BitSet) -> List<Id> {
   var others = copy @known_candidates[at]
   others.remove_all(excluded)
   others.list()
+}
+
+// What's left of a filled panel once it gives up a decoy.
+fn Batch.without(edit self, at: Size, released: Id) -> Draft {
+  var draft = Draft(@plan.rules[at].answer)
+  for decoy in @plan.decoys[at] {
+    if decoy != released { draft = draft.adding(decoy, edit @memo) }
+  }
+
+  draft
 }
 
 fn Batch.lay_out(self, at: Size, take easing: Easing?) -> Panel {
@@ -160,11 +174,11 @@ fn Batch.choose(edit self, rules: Rules, candidates: [Id]) -> List<Id> fails Obs
   prove rules.has_possible_decoys(free + used_up)
   prove if used_up.is_empty() { rules.has_possible_decoys(free) }
 
-  search.find_with_all_steps(rules, free) catch obstacle {
+  search.find_with_all_steps(rules, free, edit @memo) catch obstacle {
     if used_up.is_empty() { fail obstacle }
 
     // If this fails too, then the limits aren't what's in the way.
-    _ = search.find_with_all_steps(rules, free + used_up)
+    _ = search.find_with_all_steps(rules, free + used_up, edit @memo)
 
     // Freeing other items is no use if the named decoy can't be freed.
     if rules.named is some(named) and not @may_free(named) { fail obstacle }

@@ -127,7 +127,7 @@ fn rank_tier(rules: Rules, tier: [Id], edit rng: random.Rng) -> List<Id> {
   claim has_candidates_of(rules, tier, result)
 
   candidates = tier.filter(item => not rules.bank.are_equivalent(rules.answer, item))
-  search.rank(rules, candidates, edit rng)
+  search.rank(rules, candidates, edit rng, item => rules.bank.resemblance(rules.answer, item))
 }
 
 // The terms that claims use for easing.

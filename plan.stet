@@ -91,11 +91,6 @@ internal fn Plan.swapped(self, at: Size, released: Id, taken: Id) -> List<Id> {
   @decoys[at].map(decoy => if decoy == released { taken } else { decoy })
 }
 
-// Whether a question's panel would still be fair with one decoy replaced. This ignores the limits.
-internal fn Plan.can_swap(self, at: Size, released: Id, taken: Id) -> Bool {
-  @rules[at].is_fair(@swapped(at, released, taken))
-}
-
 // A filled panel keeps the band that it was filled in, so this is only for one that's still empty.
 internal fn Plan.lower_band(edit self, at: Size, low: Percent) {
   require @decoys[at].is_empty()

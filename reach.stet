@@ -40,8 +40,9 @@ fn Batch.may_reach(edit self, candidates: [Id], needed: Size, swaps: Swaps) -> B
     decreases queue.size + holders.size - reach.items.count()
 
     for at in holders[released] {
+      kept = @without(at, released)
       for taken in @other_candidates(at, reach.items) {
-        if swaps == :fair and not @plan.can_swap(at, released, taken) { continue }
+        if swaps == :fair and not kept.is_mended_by(@plan.rules[at], taken, edit @memo) { continue }
 
         if reach.add(taken, @plan.room(taken)) { queue.push_back(taken) }
         if reach.room >= needed { return true }

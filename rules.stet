@@ -160,14 +160,19 @@ fn Rules.are_distinct(self, decoys: [Id]) -> Bool {
 internal data Tilt { imbalance: Imbalance, excess: Int }
 
 // Returns none if the answer doesn't stand out from these decoys. There has to be at least one.
-internal fn Rules.tilt(self, decoys: [Id]) -> Tilt? {
+fn Rules.tilt(self, decoys: [Id]) -> Tilt? {
   claim if result is none { promises.is_balanced(@bank, @question, @answer, decoys) }
   claim if result is none and @question.balances_traits {
     promises.spreads_traits(@bank, @answer, decoys)
   }
 
   choices = [@answer] + decoys
-  totals = choices.map(choice => @total_similarity(choice, choices))
+  @tilt_given(choices, choices.map(choice => @total_similarity(choice, choices)))
+}
+
+// The answer is the first choice, and `totals` has each one's total similarity to the others.
+internal fn Rules.tilt_given(self, choices: [Id], totals: [Int]) -> Tilt? {
+  decoys = choices[1..]
   highest = totals[1..].max() else panic("there is a decoy")
   lowest = totals[1..].min() else panic("there is a decoy")
 

@@ -1,7 +1,9 @@
 // Finds the decoys for one panel.
 
 import random
-import ./bank { Id }
+import ./bank { Id, Percent }
+import ./draft { Draft }
+import ./memo { Memo }
 import ./obstacle { Obstacle }
 import ./promises
 import ./rules { Rules, Tilt }
@@ -25,14 +27,17 @@ internal fn list_candidates(rules: Rules) -> List<Id> {
 // Puts candidates in the order to try them. Those that fool people most often come first. The rest
 // of the band is equally good, so its order is random, and a learner can't memorize an answer's
 // company. An eased band isn't equally good, so there that order only settles ties in resemblance.
-internal fn rank(rules: Rules, take candidates: List<Id>, edit rng: random.Rng) -> List<Id> {
+internal fn rank(
+  rules: Rules,
+  take candidates: List<Id>,
+  edit rng: random.Rng,
+  resemblance_of: fn(Id) -> Percent,
+) -> List<Id> {
   claim is_permutation(result, old candidates)
 
   rng.shuffle(edit candidates)
   candidates.sort_by_int(item => -rules.bank.counts(rules.answer, item).lead())
-  if rules.is_eased() {
-    candidates.sort_by_int(item => -rules.bank.resemblance(rules.answer, item))
-  }
+  if rules.is_eased() { candidates.sort_by_int(item => -resemblance_of(item)) }
 
   candidates
 }
@@ -63,7 +68,8 @@ internal fn Steps.take_one(edit self) -> Bool {
   not @has_run_out
 }
 
-internal fn find_with_all_steps(rules: Rules, candidates: [Id]) -> List<Id> fails Obstacle {
+internal fn find_with_all_steps(rules: Rules, candidates: [Id], edit memo: Memo) -> List<Id>
+    fails Obstacle {
   claim if fails Obstacle(obstacle) and rules.has_possible_decoys(candidates) {
     rules.has_true_facts(obstacle)
   }
@@ -75,61 +81,80 @@ internal fn find_with_all_steps(rules: Rules, candidates: [Id]) -> List<Id> fail
   claim if fails :out_of_steps(limit, _) { limit == rules.question.max_steps }
 
   var steps = Steps { limit: rules.question.max_steps }
-  find_decoys(rules, candidates, edit steps)
+  find_decoys(rules, candidates, edit steps, edit memo)
 }
 
 // Returns a fair set of decoys, and prefers those that come early in `candidates`.
-internal fn find_decoys(rules: Rules, candidates: [Id], edit steps: Steps) -> List<Id>
-    fails Obstacle {
+internal fn find_decoys(
+  rules: Rules,
+  candidates: [Id],
+  edit steps: Steps,
+  edit memo: Memo,
+) -> List<Id> fails Obstacle {
   if shortage(rules, candidates) is some(obstacle) { fail obstacle }
 
   var search = Search { rules, steps }
-  is_found = search.extend(candidates) catch obstacle {
+  found = search.extend(Draft(rules.answer), candidates, edit memo) catch obstacle {
     steps = search.steps
     fail obstacle
   }
 
   steps = search.steps
-  if is_found { return search.chosen }
+  if found is some(decoys) { return decoys }
   if search.nearest_miss is some(tilt) { fail Obstacle.unbalanced(tilt.imbalance) }
   fail Obstacle.conflicting_traits
 }
 
 // Returns a fair set of decoys that has `first` and some of `others`, if its steps find one.
-internal fn find_around(rules: Rules, first: Id, others: [Id], edit steps: Steps) -> List<Id>? {
+internal fn find_around(
+  rules: Rules,
+  first: Id,
+  others: [Id],
+  edit steps: Steps,
+  edit memo: Memo,
+) -> List<Id>? {
   var search = Search { rules, steps }, tried = Set<Id>()
-  is_found = search.extend_with(first, others, edit tried) catch _ { false }
+  found = search.extend_with(Draft(rules.answer), first, others, edit tried, edit memo) catch _ {
+    none
+  }
+
   steps = search.steps
-  if is_found { search.chosen } else { none }
+  found
 }
 
 type Search {
   rules: read Rules,
-  chosen: List<Id> = [],
   steps: Steps,
   // The least tilt of any full panel that passed the other rules.
   nearest_miss: Tilt? = none,
 }
 
-// Completes the chosen decoys with items from `open`. If it returns false, it has ruled out every
-// way to do that, and left `chosen` as it was.
-fn Search.extend(edit self, open: [Id]) -> Bool fails Obstacle {
+// Completes a draft with items from `open`, and returns all its decoys. If it returns none, it has
+// ruled out every way to do that.
+fn Search.extend(edit self, draft: Draft, open: [Id], edit memo: Memo) -> List<Id>? fails Obstacle {
+  from constants
   claim @steps.limit == old @steps.limit
   claim if fails Obstacle(obstacle) {
     obstacle is :out_of_steps(limit, _) and limit == @steps.limit
   }
 
-  missing = @rules.question.decoy_count - @chosen.size
-  if missing == 0 { return @rules.is_fair(@chosen) }
-  if open.size < missing { return false }
+  missing = @rules.question.decoy_count - draft.decoys().size
+  if missing == 0 and @rules.is_fair(draft.decoys()) { return copy draft.decoys() }
+  if missing == 0 or open.size < missing { return none }
 
   // A panel that's balanced at each size is the quickest to finish. But a later decoy can make up
   // for a tilt, so the items that cause one are only put off.
   var tried = Set<Id>(), put_off = List<(Int, Id)>()
-  for item in @next_choices(open, missing) {
-    match @tilt_with(item) {
+  for item in @next_choices(draft.decoys(), open, missing) {
+    if not @steps.take_one() {
+      fail Obstacle.out_of_steps(@steps.limit, @nearest_miss?.imbalance)
+    }
+
+    match draft.adding(item, edit memo).tilt(@rules) {
       // allow(may-not-terminate): each level adds a decoy, so the depth is the decoy count.
-      none => if @extend_with(item, open, edit tried) { return true }
+      none => if @extend_with(draft, item, open, edit tried, edit memo) is some(found) {
+        return found
+      }
       some(tilt) if missing > 1 => put_off.push((tilt.excess, item))
       some(tilt) => @note_miss(tilt)
     }
@@ -137,41 +162,47 @@ fn Search.extend(edit self, open: [Id]) -> Bool fails Obstacle {
 
   put_off.sort_by_int(((excess, _)) => excess)
   for (_, item) in put_off {
-    if @extend_with(item, open, edit tried) { return true }
+    if @extend_with(draft, item, open, edit tried, edit memo) is some(found) { return found }
   }
 
-  false
+  none
 }
 
 // `tried` has the items that were already tried at this depth. Every panel with one of those has
 // been ruled out, so deeper calls leave them out.
-fn Search.extend_with(edit self, item: Id, open: [Id], edit tried: Set<Id>) -> Bool {
+fn Search.extend_with(
+  edit self,
+  draft: Draft,
+  item: Id,
+  open: [Id],
+  edit tried: Set<Id>,
+  edit memo: Memo,
+) -> List<Id>? {
+  from constants
   claim @steps.limit == old @steps.limit
   claim if fails Obstacle(obstacle) {
     obstacle is :out_of_steps(limit, _) and limit == @steps.limit
   }
 
   tried.add(item)
-  @chosen.push(item)
-  rest = if @chosen.size == @rules.question.decoy_count {
+  grown = draft.adding(item, edit memo)
+  rest = if grown.decoys().size == @rules.question.decoy_count {
     List<Id>()
   } else {
     open.filter(other => not tried.has(other) and not @rules.bank.are_equivalent(item, other))
   }
 
-  if @extend(rest) { return true }
-  _ = @chosen.pop()
-  false
+  @extend(grown, rest, edit memo)
 }
 
 // Returns some of `open`, at least one of which is in every fair panel. That's the named decoy
 // until it's chosen. Then, while a trait would give the answer away, it's the items that match it,
 // and the rarest such trait goes first.
-fn Search.next_choices(self, open: [Id], missing: Int) -> List<Id> {
+fn Search.next_choices(self, chosen: [Id], open: [Id], missing: Int) -> List<Id> {
   var choices = copy open
-  if @rules.lacks_named(@chosen) { choices.retain(item => item == @rules.named) }
+  if @rules.lacks_named(chosen) { choices.retain(item => item == @rules.named) }
   for column in @rules.bank.traits {
-    if not @rules.gives_away(column, @chosen) { continue }
+    if not @rules.gives_away(column, chosen) { continue }
 
     // The last decoy has to match every trait that's left.
     pool = if missing == 1 { choices[..] } else { open }
@@ -180,15 +211,6 @@ fn Search.next_choices(self, open: [Id], missing: Int) -> List<Id> {
   }
 
   choices
-}
-
-// Weighs the chosen decoys with one more, which takes a step.
-fn Search.tilt_with(edit self, item: Id) -> Tilt? {
-  if not @steps.take_one() {
-    fail Obstacle.out_of_steps(@steps.limit, @nearest_miss?.imbalance)
-  }
-
-  @rules.tilt(@chosen + [item])
 }
 
 fn Search.note_miss(edit self, tilt: Tilt) {

@@ -8,7 +8,7 @@ import ./inputs { by_meaning, invent_vectors, invent_words, phrasebook }
 fn from_table(a: Str, b: Str, rows: Map<Text, Map<Text, Percent>>) -> Percent { rows[a][b] }
 
 // Asks for every item, as `shape` says.
-fn is_near_table(
+pub fn is_near_table(
   title: Str,
   items: List<Text>,
   take similarity: fn(Str, Str) -> Percent,
@@ -26,21 +26,18 @@ fn is_near_table(
   outcomes == expected and direct <= tabled * 6
 }
 
-fn easing(low: Percent, high: Percent, decoy_count: Size) -> Question {
+pub fn easing(low: Percent, high: Percent, decoy_count: Size) -> Question {
   Question { answer: "", band: Band { low, high }, eases_to: 20, decoy_count }
 }
 
 fn main() -> u8 {
-  items = invent_words(1_000)
-  vectors = invent_vectors(items)
   var results: List<Bool> = [
-    is_near_table("1,000 vectors", items, by_meaning(_, _, vectors), easing(70, 90, 4)),
     is_near_table("204 sentences", phrasebook(), words.by_spelling, easing(60, 85, 4)),
   ]
 
   // Whatever a batch spends its time on: long searches, easing or swaps.
-  few = invent_words(300)
-  few_vectors = invent_vectors(few)
+  items = invent_words(300)
+  vectors = invent_vectors(items)
   for decoy_count in [3, 6] {
     for (low, floor) in [(70, 15), (15, 15)] {
       for each_item in [some(Size(decoy_count - 1)), none] {
@@ -48,8 +45,8 @@ fn main() -> u8 {
         results.push(
           is_near_table(
             "{decoy_count} decoys from {low} down to {floor} with {limits}",
-            few,
-            by_meaning(_, _, copy few_vectors),
+            items,
+            by_meaning(_, _, copy vectors),
             Question { ..easing(low, 90, decoy_count), eases_to: floor, max_steps: 5_000 },
             ReuseLimits { each_item },
           )
