@@ -100,7 +100,7 @@ test "where only the band matters, an eased panel has the closest items, then th
   expect compared >= 200
 }
 
-fn scores(world: World, answer: Int, items: [Int]) -> List<(Int, Int)> {
+pub fn scores(world: World, answer: Int, items: [Int]) -> List<(Int, Int)> {
   items.map(item => (world.resemblance(answer, item), world.pick_rate(answer, item))).sorted()
 }
 

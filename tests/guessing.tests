@@ -49,3 +49,18 @@ test "by default, picking the choice most or least like the others is usually wr
   expect 100 * central / shown <= 45
   expect 100 * outlying / shown <= 45
 }
+
+test "with length declared, guessing among the choices that share one is little better than chance" {
+  seed = each(0..3)
+  band = each(Band { low: 0, high: 30 }, Band { low: 10, high: 60 }, Band { low: 35, high: 70 })
+  bank = Bank(invent_words(seed, 400), words.by_spelling, traits: [words.length()])
+  var shown = 0, wins = 0.0
+  for outcome in build_batch(bank, bank.items.map(answer => Question { answer, band }), seed) {
+    :filled(panel) = outcome else continue
+    shown += 1
+    wins += 1.0 / F64(panel.choices.count(a => panel.choices.count(b => a.size == b.size) > 1))
+  }
+
+  expect shown >= 300
+  expect 100.0 * wins / F64(shown) <= 28.0
+}

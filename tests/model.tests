@@ -151,6 +151,13 @@ pub fn World.has_giveaway(self, choices: [Int]) -> Bool {
   @traits.any(values => choices.count(choice => values[choice] == values[choices[0]]) == 1)
 }
 
+// How many times a decoy is the only choice with its value of a trait.
+pub fn World.count_alone(self, choices: [Int]) -> Int {
+  @traits.sum(values => {
+    choices[1..].count(decoy => choices.count(choice => values[choice] == values[decoy]) == 1)
+  })
+}
+
 // This is less than any real gap.
 const rounding = 0.001
 

@@ -1,7 +1,10 @@
 // A decoy that's alone with its value of a trait can't be the answer, so a guesser can rule it out.
 
-import decoys { Bank, Panel, Trait, build_batch, build_panel }
+import decoys { Bank, Outcome, Panel, Question, ReuseLimits, Trait, build_batch, build_panel }
+import random
+import ./easing_against_model { scores }
 import ./helpers { all_alike, ask_plainly, bank_of, decoys_in, flat_bank, letters }
+import ./model { World, name_a_decoy, number, random_hard_question, random_question, random_world }
 
 fn last_digit(item: Str) -> Text { item[item.size - 1..] }
 
@@ -63,4 +66,84 @@ test "decoys still vary with the seed, beyond those that have the answer's value
 test "decoys that are alone are still fair" {
   bank = bank_of("a1 a2 b1 c1", all_alike, traits: letters(1))
   expect decoys_in(build_panel(bank, ask_plainly("a1"), each(0..10))) == "a2 b1 c1"
+}
+
+// Its traits have enough values for decoys to be alone with theirs.
+fn world_with_traits(edit rng: random.Rng, trait_count: Size) -> World {
+  world = random_world(edit rng, 12)
+  traits = List.filled_by(trait_count, _ => List.filled_by(world.size, _ => Int(rng.below(4))))
+  World { ..world, traits }
+}
+
+// The answer and then the decoys.
+fn choices_in(outcome: Outcome) -> List<Int>? {
+  :filled(panel) = outcome else return none
+  [number(panel.answer)] + panel.decoys.map(decoy => number(decoy.item))
+}
+
+test "where only one trait matters, no fair panel of up to three decoys leaves fewer alone" {
+  is_naming = each(false, true)
+  var compared = 0
+  for seed in 0..2_000 {
+    var rng = random.new(seed)
+    world = World { ..world_with_traits(edit rng, 1), equivalents: [], confusions: [] }
+    var question = Question {
+      ..random_question(edit rng, world, 3),
+      margin: 100,
+      balances_traits: true,
+    }
+
+    if is_naming { name_a_decoy(edit rng, world, edit question) }
+
+    choices = choices_in(build_batch(world.bank(), [question], seed)[0]) else continue
+    expect world.count_alone(choices)
+      == world.fair_decoys(question).map(decoys => world.count_alone(choices[..1] + decoys)).min()
+    compared += 1
+  }
+
+  expect compared >= 400
+}
+
+test "whatever the rules, a panel that gives up a decoy takes one that leaves the fewest alone" {
+  var compared = 0
+  for seed in 0..4_000 {
+    var rng = random.new(seed)
+    world = World { ..world_with_traits(edit rng, rng.between(1, 2)), confusions: [] }
+    first = Question { ..random_question(edit rng, world, 4), balances_traits: true }
+    before = choices_in(build_batch(world.bank(), [first], seed)[0]) else continue
+    released = before[rng.between(1, first.decoy_count)]
+    naming = Question { ..first, includes: "{released}" }
+    reuse = ReuseLimits { by_item: Map.of_pairs([("{released}", 1)]) }
+    outcomes = build_batch(world.bank(), [first, naming], seed, reuse)
+    if outcomes[1] is not :filled(_) { continue }
+
+    swaps = world.fair_decoys(first).filter(decoys => {
+      not decoys.has(released) and decoys.count(decoy => not before.has(decoy)) == 1
+    })
+
+    expect world.count_alone(try choices_in(outcomes[0]))
+      == swaps.map(decoys => world.count_alone(before[..1] + decoys)).min()
+    compared += 1
+  }
+
+  expect compared >= 300
+}
+
+test "confusions, and resemblance in an eased band, come before leaving fewer alone" {
+  for seed in 0..3_000 {
+    var rng = random.new(seed)
+    world = World { ..world_with_traits(edit rng, 1), equivalents: [] }
+    question = Question { ..random_hard_question(edit rng, world, 4), margin: 100 }
+    [with_pairing, without] = [true, false].map(balances_traits => {
+      :filled(panel) = build_batch(
+        world.bank(),
+        [Question { ..question, balances_traits }],
+        seed,
+      )[0] else return List<(Int, Int)>()
+      found = scores(world, number(panel.answer), panel.decoys.map(decoy => number(decoy.item)))
+      if panel.easing is none { found.map(((_, rate)) => (0, rate)).sorted() } else { found }
+    }) else panic("there are two")
+
+    expect with_pairing == without
+  }
 }
