@@ -39,8 +39,12 @@ None.
   the odd one out or the center.
 - Right picks may rule out a panel that only a confusion made fair.
 - Apart from confusions with a share of at least a tenth, every item in a question's own band is as
-  good as any other, and the seed picks. In an eased band, that goes only for items with the same
-  resemblance, which a smaller share can still raise.
+  good as any other. In an eased band, that goes only for items with the same resemblance, which a
+  smaller share can still raise.
+- Among equally good items, the seed picks from those that leave the fewest decoys alone, counting a
+  decoy once for each trait, and supposing that the decoys still to come will pair off all they can.
+  A panel that has to swap a decoy chooses the same way. No swap is made just to pair a decoy off,
+  and an item that would tilt a half-built panel is still put off.
 - An eased panel that has to swap a decoy tries the others from the highest resemblance down.
 - In an eased band, as in any other, items with room are tried before swaps, and an item that would
   tilt a half-built panel is put off. So a panel may go without a better decoy that it could have had.

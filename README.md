@@ -67,12 +67,19 @@ a panel's `choices`, which are shuffled. The same arguments always give the same
 | `caps_resemblance` | false | The resemblance has to be at most `high` too. Set it for a graded test, where no decoy should fool people too often. |
 | `decoy_count` | 3 | How many decoys to find. |
 | `margin` | 2 | Each choice has a mean similarity to the others. The answer's can't be more than this above every decoy's (the obvious center), or below (the odd one out). |
-| `balances_traits` | true | Some decoy has to share as many traits with the other choices as the answer does, so that the decoys don't point to it between them. Some decoy also has to share as few, so that it isn't the odd one out. |
+| `balances_traits` | true | Some decoy has to share as many traits with the other choices as the answer does, so that the decoys don't point to it between them. Some decoy also has to share as few, so that it isn't the odd one out. Decoys that pair off are preferred (see below). |
 | `max_steps` | 50,000 | The most sets of decoys that one search may try. |
 
 Within the margin, the answer can still be the most central choice. On English words in hard bands,
 picking the choice most like the others is right about 30% of the time, where chance is 25%. A
 `margin` of 5 fills a few more panels in narrow bands, but makes that 55 to 65%.
+
+The answer always has a partner with its value of a trait, so a decoy that's alone with one can be
+ruled out. With `balances_traits`, among items that are otherwise equally good, those that leave fewer
+decoys alone are tried first. That's only a preference: confusions and an eased band's resemblance
+come before it, and it needn't find the best panel. On 2,304 English words with `length()`, guessing
+among the choices that share a length still wins 25% of panels in the band 0 to 30, 26% in 35 to 70,
+and 32% in 60 to 85, which has few items to choose from. It's about 35% if the batch eases from there.
 
 `ReuseLimits { each_item, by_item }` says in how many of a batch's panels an item may be a decoy. By
 default there's no limit, and 0 keeps an item from being a decoy at all. Earlier questions come

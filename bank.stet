@@ -19,9 +19,22 @@ pub type Id = Size
 pub data Trait { name: Text, value_of: fn(Str) -> Text }
 
 // A trait's value for each of a bank's items.
-internal data Column { name: Text, values: List<Text> }
+internal data Column {
+  name: Text,
+  values: List<Text>,
+  // The same values, as numbers below `kind_count`, which are quicker to count.
+  kinds: List<Size>,
+  kind_count: Size,
+}
 
 internal fn Column.is_shared(self, a: Id, b: Id) -> Bool { @values[a] == @values[b] }
+
+// How many of these items are of each kind.
+internal fn Column.count_kinds(self, items: [Id]) -> List<Size> {
+  var counts = List.filled(@kind_count, Size(0))
+  for item in items { counts[@kinds[item]] += 1 }
+  counts
+}
 
 // A mistake in what the caller passed.
 pub type Problem =
@@ -116,7 +129,10 @@ pub fn Bank.new(
 }
 
 fn tabulate(declared: Trait, items: [Text]) -> Column {
-  Column { name: declared.name, values: items.map(item => declared.value_of(item)) }
+  values = items.map(item => declared.value_of(item))
+  var numbers = Map<Text, Size>()
+  kinds = values.map(value => numbers.get_or_insert(value, numbers.size))
+  Column { name: declared.name, values, kinds, kind_count: numbers.size }
 }
 
 fn index_items(items: [Text]) -> Map<Text, Id> {
@@ -244,9 +260,15 @@ internal fn Bank.similarity(self, a: Id, b: Id) -> Percent { @similarity_of(@ite
 // Every item is equivalent to itself.
 internal fn Bank.are_equivalent(self, a: Id, b: Id) -> Bool { @meanings[a] == @meanings[b] }
 
-// The most of these items that could be in one panel.
-internal fn Bank.count_meanings(self, items: [Id]) -> Size {
-  Set.of(items.map(item => @meanings[item])).size
+// The most of these items that could be in one panel, if that's fewer than `enough`.
+internal fn Bank.count_meanings(self, items: [Id], enough: Size) -> Size {
+  var seen = Set<Size>()
+  for item in items {
+    if seen.size == enough { break }
+    seen.add(@meanings[item])
+  }
+
+  seen.size
 }
 
 // The terms that claims use for a bank. An unknown item's position is -1.

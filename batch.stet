@@ -8,6 +8,7 @@ import ./bank { Bank, Id, Percent }
 import ./draft { Draft }
 import ./memo { Memo }
 import ./obstacle { Obstacle, Unfilled }
+import ./pairing { Lineup }
 import ./panel { Easing, Panel }
 import ./plan { Plan, ReuseLimits }
 import ./promises
@@ -106,8 +107,7 @@ fn Batch.rng(self, at: Size, purpose: Purpose) -> random.Rng {
 
 fn Batch.rank(edit self, at: Size, take candidates: List<Id>) -> List<Id> {
   var rng = @rng(at, :choosing)
-  rules = @plan.rules[at]
-  search.rank(rules, candidates, edit rng, item => @memo.resemblance(rules.answer, item))
+  search.rank(@plan.rules[at], candidates, edit rng, edit @memo)
 }
 
 // A question's candidates, apart from those in `excluded`.
@@ -131,6 +131,18 @@ fn Batch.without(edit self, at: Size, released: Id) -> Draft {
   }
 
   draft
+}
+
+// The items that a panel could take to complete what it has `kept`, in the order to try them.
+fn Batch.replacements(edit self, at: Size, kept: Draft, excluded: BitSet) -> List<Id> {
+  rules = @plan.rules[at]
+  ranked = @rank(at, @other_candidates(at, excluded))
+  var lineup = Lineup(rules, kept, ranked, ranked), ordered = List<Id>()
+  while lineup.next(next => search.merit(rules, next, edit @memo)) is some(item) {
+    ordered.push(item)
+  }
+
+  ordered
 }
 
 fn Batch.lay_out(self, at: Size, take easing: Easing?) -> Panel {
@@ -174,11 +186,11 @@ fn Batch.choose(edit self, rules: Rules, candidates: [Id]) -> List<Id> fails Obs
   prove rules.has_possible_decoys(free + used_up)
   prove if used_up.is_empty() { rules.has_possible_decoys(free) }
 
-  search.find_with_all_steps(rules, free, edit @memo) catch obstacle {
+  search.find_with_all_steps(rules, free, @plan, edit @memo) catch obstacle {
     if used_up.is_empty() { fail obstacle }
 
     // If this fails too, then the limits aren't what's in the way.
-    _ = search.find_with_all_steps(rules, free + used_up, edit @memo)
+    _ = search.find_with_all_steps(rules, free + used_up, @plan, edit @memo)
 
     // Freeing other items is no use if the named decoy can't be freed.
     if rules.named is some(named) and not @may_free(named) { fail obstacle }

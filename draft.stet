@@ -6,7 +6,7 @@ import ./rules { Rules, Tilt }
 
 internal type Draft {
   // The answer, and then the decoys.
-  choices: List<Id>,
+  internal readonly choices: List<Id>,
   // Each choice's total similarity to the others.
   totals: List<Int>,
 }

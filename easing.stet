@@ -68,10 +68,9 @@ fn Batch.ease(edit self, at: Size, floor: Percent, take first: Obstacle) -> Easi
   }
 
   own = @plan.rules[at]
-  widest = own.at_low(floor)
   tiers = list_tiers(own)
   var rng = @rng(at, :choosing), above = first
-  var candidates = rank_tier(widest, tiers[own.low], edit rng)
+  var candidates = rank_tier(own.at_low(floor), tiers[own.low], edit rng, edit @memo)
   proof last_tier_is_own_band(own, tiers[own.low], candidates)
   for low in reverse floor..own.low {
     // Here `low` is the one that was last ruled out, so it's one more than the body sees.
@@ -85,7 +84,9 @@ fn Batch.ease(edit self, at: Size, floor: Percent, take first: Obstacle) -> Easi
     }
 
     rules = own.at_low(low)
-    added = rank_tier(widest, tiers[low], edit rng)
+
+    // These all have the same resemblance, so they rank as they would in the question's own band.
+    added = rank_tier(own, tiers[low], edit rng, edit @memo)
     proof tier_widens_band(own, low, tiers[low], candidates, added)
     candidates += added
     decoys = @choose(rules, candidates) catch obstacle {
@@ -123,11 +124,11 @@ fn list_tiers(own: Rules) -> List<List<Id>> {
 }
 
 // The items of a tier that could be decoys, in the order to try them.
-fn rank_tier(rules: Rules, tier: [Id], edit rng: random.Rng) -> List<Id> {
+fn rank_tier(rules: Rules, tier: [Id], edit rng: random.Rng, edit memo: Memo) -> List<Id> {
   claim has_candidates_of(rules, tier, result)
 
   candidates = tier.filter(item => not rules.bank.are_equivalent(rules.answer, item))
-  search.rank(rules, candidates, edit rng, item => rules.bank.resemblance(rules.answer, item))
+  search.rank(rules, candidates, edit rng, edit memo)
 }
 
 // The terms that claims use for easing.

@@ -1,10 +1,12 @@
 // Finds the decoys for one panel.
 
 import random
-import ./bank { Id, Percent }
+import ./bank { Id }
 import ./draft { Draft }
 import ./memo { Memo }
 import ./obstacle { Obstacle }
+import ./pairing { Lineup }
+import ./plan { Plan }
 import ./promises
 import ./rules { Rules, Tilt }
 
@@ -24,22 +26,26 @@ internal fn list_candidates(rules: Rules) -> List<Id> {
   candidates
 }
 
-// Puts candidates in the order to try them. Those that fool people most often come first. The rest
-// of the band is equally good, so its order is random, and a learner can't memorize an answer's
-// company. An eased band isn't equally good, so there that order only settles ties in resemblance.
+// Puts candidates in the order to try them. Those with the same merit are in a random order, so
+// that a learner can't memorize an answer's company.
 internal fn rank(
   rules: Rules,
   take candidates: List<Id>,
   edit rng: random.Rng,
-  resemblance_of: fn(Id) -> Percent,
+  edit memo: Memo,
 ) -> List<Id> {
   claim is_permutation(result, old candidates)
 
   rng.shuffle(edit candidates)
-  candidates.sort_by_int(item => -rules.bank.counts(rules.answer, item).lead())
-  if rules.is_eased() { candidates.sort_by_int(item => -resemblance_of(item)) }
-
+  candidates.sort_by_int(item => -merit(rules, item, edit memo))
   candidates
+}
+
+// The items that fool people most often are best, and the rest of the band is equally good. An
+// eased band isn't, so there that only settles ties in resemblance.
+internal fn merit(rules: Rules, item: Id, edit memo: Memo) -> Int {
+  lead = rules.bank.counts(rules.answer, item).lead()
+  if rules.is_eased() { 101 * memo.resemblance(rules.answer, item) + lead } else { lead }
 }
 
 // Puts the named decoy ahead of the candidates that could join it. This comes after they're ranked,
@@ -68,8 +74,12 @@ internal fn Steps.take_one(edit self) -> Bool {
   not @has_run_out
 }
 
-internal fn find_with_all_steps(rules: Rules, candidates: [Id], edit memo: Memo) -> List<Id>
-    fails Obstacle {
+internal fn find_with_all_steps(
+  rules: Rules,
+  candidates: [Id],
+  plan: Plan,
+  edit memo: Memo,
+) -> List<Id> fails Obstacle {
   claim if fails Obstacle(obstacle) and rules.has_possible_decoys(candidates) {
     rules.has_true_facts(obstacle)
   }
@@ -81,19 +91,20 @@ internal fn find_with_all_steps(rules: Rules, candidates: [Id], edit memo: Memo)
   claim if fails :out_of_steps(limit, _) { limit == rules.question.max_steps }
 
   var steps = Steps { limit: rules.question.max_steps }
-  find_decoys(rules, candidates, edit steps, edit memo)
+  find_decoys(rules, candidates, plan, edit steps, edit memo)
 }
 
 // Returns a fair set of decoys, and prefers those that come early in `candidates`.
 internal fn find_decoys(
   rules: Rules,
   candidates: [Id],
+  plan: Plan,
   edit steps: Steps,
   edit memo: Memo,
 ) -> List<Id> fails Obstacle {
   if shortage(rules, candidates) is some(obstacle) { fail obstacle }
 
-  var search = Search { rules, steps }
+  var search = Search { rules, plan, steps }
   found = search.extend(Draft(rules.answer), candidates, edit memo) catch obstacle {
     steps = search.steps
     fail obstacle
@@ -110,10 +121,11 @@ internal fn find_around(
   rules: Rules,
   first: Id,
   others: [Id],
+  plan: Plan,
   edit steps: Steps,
   edit memo: Memo,
 ) -> List<Id>? {
-  var search = Search { rules, steps }, tried = Set<Id>()
+  var search = Search { rules, plan, steps }, tried = Set<Id>()
   found = search.extend_with(Draft(rules.answer), first, others, edit tried, edit memo) catch _ {
     none
   }
@@ -124,6 +136,7 @@ internal fn find_around(
 
 type Search {
   rules: read Rules,
+  plan: read Plan,
   steps: Steps,
   // The least tilt of any full panel that passed the other rules.
   nearest_miss: Tilt? = none,
@@ -142,10 +155,13 @@ fn Search.extend(edit self, draft: Draft, open: [Id], edit memo: Memo) -> List<I
   if missing == 0 and @rules.is_fair(draft.decoys()) { return copy draft.decoys() }
   if missing == 0 or open.size < missing { return none }
 
+  choices = @next_choices(draft.decoys(), open, missing)
+  var lineup = Lineup(@rules, draft, choices, open)
+
   // A panel that's balanced at each size is the quickest to finish. But a later decoy can make up
   // for a tilt, so the items that cause one are only put off.
   var tried = Set<Id>(), put_off = List<(Int, Id)>()
-  for item in @next_choices(draft.decoys(), open, missing) {
+  while lineup.next(next => @worth(next, edit memo)) is some(item) {
     if not @steps.take_one() {
       fail Obstacle.out_of_steps(@steps.limit, @nearest_miss?.imbalance)
     }
@@ -206,11 +222,16 @@ fn Search.next_choices(self, chosen: [Id], open: [Id], missing: Int) -> List<Id>
 
     // The last decoy has to match every trait that's left.
     pool = if missing == 1 { choices[..] } else { open }
-    matching = pool.filter(item => column.is_shared(@rules.answer, item))
+    matching = pool.filter(item => column.kinds[item] == column.kinds[@rules.answer])
     if matching.size < choices.size { choices = matching }
   }
 
   choices
+}
+
+// Pairing decoys off isn't worth a swap, so an item without room is never as good as one with it.
+fn Search.worth(self, item: Id, edit memo: Memo) -> (Bool, Int) {
+  (@plan.has_room(item), merit(@rules, item, edit memo))
 }
 
 fn Search.note_miss(edit self, tilt: Tilt) {
@@ -239,7 +260,7 @@ fn shortage(rules: Rules, candidates: [Id]) -> Obstacle? {
   }
 
   needed = rules.question.decoy_count
-  distinct = rules.bank.count_meanings(candidates)
+  distinct = rules.bank.count_meanings(candidates, needed)
   if distinct >= needed {
     column = try rules.bank.traits.first_where(column => rules.gives_away(column, candidates))
     return :giveaway(column.name)

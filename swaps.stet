@@ -37,17 +37,17 @@ fn Batch.swap_once(edit self, rules: Rules, candidates: [Id], edit steps: Steps)
     // These three only save work. Most items wouldn't give the question a panel, even if freed.
     if rules.named is some(named) and used_up.has(named) and released != named { continue }
     if unmatched.any(column => rules.gives_away(column, [released])) { continue }
-    if search.find_around(rules, released, free, edit steps, edit @memo) is none { continue }
+    if search.find_around(rules, released, free, @plan, edit steps, edit @memo) is none { continue }
 
     for holder in holders[released] {
       kept = @without(holder, released)
-      spare = @other_candidates(holder, used_up)
-      for taken in @rank(holder, spare) {
+      for taken in @replacements(holder, kept, used_up) {
         if not steps.take_one() { return none }
         if not kept.is_mended_by(@plan.rules[holder], taken, edit @memo) { continue }
 
         left = free.filter(item => item != taken or @plan.has_room(item, 2))
-        decoys = search.find_around(rules, released, left, edit steps, edit @memo) else continue
+        decoys =
+          search.find_around(rules, released, left, @plan, edit steps, edit @memo) else continue
         @plan.assign(holder, @plan.swapped(holder, released, taken))
         return decoys
       }
@@ -67,7 +67,7 @@ fn Batch.swap_in_chains(edit self, rules: Rules, candidates: [Id], edit steps: S
   loop {
     decreases open.size
 
-    wanted = search.find_decoys(rules, open, edit steps, edit @memo) catch _ { return none }
+    wanted = search.find_decoys(rules, open, @plan, edit steps, edit @memo) catch _ { return none }
     before = copy @plan
     stuck = @make_room(rules, wanted, edit steps) else return wanted
     @plan = before
@@ -119,8 +119,7 @@ fn Batch.find_chain(
       if chain_from(released, chains).any(((_, swap)) => swap.at == at) { continue }
 
       kept = @without(at, released)
-      others = @other_candidates(at, reached)
-      for taken in @rank(at, others) {
+      for taken in @replacements(at, kept, reached) {
         if not steps.take_one() { return none }
         if not kept.is_mended_by(@plan.rules[at], taken, edit @memo) { continue }
 

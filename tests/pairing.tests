@@ -3,7 +3,9 @@
 import decoys { Bank, Outcome, Panel, Question, ReuseLimits, Trait, build_batch, build_panel }
 import random
 import ./easing_against_model { scores }
-import ./helpers { all_alike, ask_plainly, bank_of, decoys_in, flat_bank, letters }
+import ./helpers {
+  all_alike, ask, ask_plainly, bank_of, decoys_in, flat_bank, lettered, letters, said_with_limit,
+}
 import ./model { World, name_a_decoy, number, random_hard_question, random_question, random_world }
 
 fn last_digit(item: Str) -> Text { item[item.size - 1..] }
@@ -66,6 +68,14 @@ test "decoys still vary with the seed, beyond those that have the answer's value
 test "decoys that are alone are still fair" {
   bank = bank_of("a1 a2 b1 c1", all_alike, traits: letters(1))
   expect decoys_in(build_panel(bank, ask_plainly("a1"), each(0..10))) == "a2 b1 c1"
+}
+
+test "a panel takes items with room, though swaps could free a pair" {
+  // The first panel starts with a20, d21 and d22, and the second can't do without a20.
+  var bank = lettered("a10 b11 c12 a20 d21 d22 a30 a31 a32 a33")
+  for mistaken in ["a20", "d21", "d22"] { bank.report_confusion("a30", mistaken) }
+  questions = [ask("a30", 3, 90), Question { ..ask("a10", 3, 88), balances_traits: true }]
+  expect said_with_limit(bank, questions, each(0..20))[1] == "a20 b11 c12"
 }
 
 // Its traits have enough values for decoys to be alone with theirs.
