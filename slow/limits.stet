@@ -27,7 +27,13 @@ fn Course.is_eased_quickly(self, least_filled: Size) -> Bool {
 }
 
 fn main() -> u8 {
-  results = [Course { item_count: 10_000, question_count: 3_333, limit: 1 }.is_eased_quickly(3_150)]
+  results = [
+    Course { item_count: 10_000, question_count: 3_333, limit: 1 }.is_eased_quickly(3_150),
+    Course { item_count: 6_000, question_count: 6_000, limit: 3 }.is_eased_quickly(5_900),
+    Course { item_count: 6_000, question_count: 3_000, decoy_count: 4, limit: 2 }.is_eased_quickly(
+      2_900
+    ),
+  ]
 
   if results.all(is_quick => is_quick) { 0 } else { 1 }
 }

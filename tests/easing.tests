@@ -156,6 +156,36 @@ test "each low has its own steps, so a search that runs out is followed by one t
   expect panel.easing == eased(95, 90, :out_of_steps(2, some(:obvious_center)))
 }
 
+// "a4" is like nothing but "a2".
+fn contested(a: Str, b: Str) -> Percent {
+  if a != "a4" { 50 } else if b == "a2" { 80 } else { 0 }
+}
+
+// What "a4" gets, when it needs the decoy of a panel that takes this many steps to find another.
+fn after_long_swap(step_count: Size, low: Percent, max_steps: Size) -> Text {
+  unfit = List.filled_by(step_count - 1, n => "b{n}")
+  var bank = bank_of("a1 a2 a3 a4 {unfit.join(" ")}", contested, traits: letters(1))
+  bank.learn((unfit + ["a2"]).map(decoy => Tally { answer: "a1", decoy, picked: 1 }))
+  questions = [ask("a1", 1), Question { ..ask("a4", 1, low), eases_to: 80, max_steps }]
+  said_with_limit(bank, questions, 0)[1]
+}
+
+test "swaps get all the steps in a question's own band, and a share in an eased one" {
+  (max_steps, share) =
+    each<(Size, Size)>((300, 300), (2_000, 1_000), (50_000, 1_000), (100_000, 2_000))
+  step_count = each(share, share + 1)
+  gave_up = "the search stopped at max_steps ({max_steps})"
+  expect after_long_swap(step_count, 80, max_steps)
+    == if step_count <= max_steps { "a2" } else { `no panel for "a4": ` + gave_up }
+
+  expect after_long_swap(step_count, 90, max_steps)
+    == if step_count <= share {
+      "a2, eased from 90 to 80; at 81, the band has 0 of the 1 items needed"
+    } else {
+      `no panel for "a4", even eased to 80: ` + gave_up
+    }
+}
+
 test "a question isn't tried in its own band again, though a later swap would let it be filled" {
   // While the first panel has "b60", it can't take "a52", and so it can't give up "a40".
   bank = bank_of("a30 a40 a50 c51 a52 b60 b70", by_number, ["a52 b60"], letters(1))
