@@ -72,7 +72,8 @@ None.
 - A named decoy counts toward the band's size in an obstacle, once. An item that can't share a panel
   with it isn't a possible decoy, for `:giveaway` or `:reuse_limit`. That's any of its equivalents,
   and if the question has one decoy, every other item.
-- At each `low`, a question takes up to four searches, each with its own `max_steps`: among the items
-  with room, among all of them, for chains of swaps, and for a single swap. The last two are skipped
-  if swaps can't reach enough room. If one runs out and the panel isn't filled, the limits are never
-  blamed: the obstacle is `:out_of_steps`, unless the search among all items rules out every panel.
+- At each `low`, a question takes up to four searches, each with its own steps: among the items with
+  room, among all of them, for chains of swaps, and for a single swap. The last two are skipped if
+  swaps can't reach enough room, and in an eased band they get only a share of `max_steps`. If one
+  runs out and the panel isn't filled, the limits are never blamed: the obstacle is `:out_of_steps`,
+  unless the search among all items rules out every panel. It always gives the whole `max_steps`.

@@ -68,7 +68,7 @@ a panel's `choices`, which are shuffled. The same arguments always give the same
 | `decoy_count` | 3 | How many decoys to find. |
 | `margin` | 2 | Each choice has a mean similarity to the others. The answer's can't be more than this above every decoy's (the obvious center), or below (the odd one out). |
 | `balances_traits` | true | Some decoy has to share as many traits with the other choices as the answer does, so that the decoys don't point to it between them. Some decoy also has to share as few, so that it isn't the odd one out. Decoys that pair off are preferred (see below). |
-| `max_steps` | 50,000 | The most sets of decoys that one search may try. |
+| `max_steps` | 50,000 | The most sets of decoys that one search may try. Swaps get fewer in an eased band (see Easing). |
 
 Within the margin, the answer can still be the most central choice. On English words in hard bands,
 picking the choice most like the others is right about 30% of the time, where chance is 25%. A
@@ -137,6 +137,8 @@ possible. If even `eases_to` isn't low enough, `Unfilled` has the obstacle in th
 In a batch, every question is first tried in its own band. Then those that are left are eased, in
 order, so easing costs no question its panel or its band. At each `low`, swaps are tried before the
 question goes lower. Any filled panel may swap decoys for it, within the band that it was filled in.
+Below the question's own band, a search for swaps gets a fiftieth of `max_steps`, but at least 1,000 or
+all of them. If it runs out, the obstacle is `:out_of_steps`. Raise `max_steps` to search harder.
 
 Easing from 85 to 0 with no limits, 1,000 questions over 20,000 words take about 4 seconds, or 10 if a
 trait keeps them all from being filled. Each `low` has its own `max_steps`, and easing goes on below a

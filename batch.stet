@@ -195,7 +195,7 @@ fn Batch.choose(edit self, rules: Rules, candidates: [Id]) -> List<Id> fails Obs
     // Freeing other items is no use if the named decoy can't be freed.
     if rules.named is some(named) and not @may_free(named) { fail obstacle }
 
-    var steps = Steps { limit: rules.question.max_steps }
+    var steps = Steps { limit: rules.max_swap_steps() }
     @rearrange(rules, free + used_up, edit steps) else {
       // A search that was cut short hasn't shown that the limits are to blame.
       if obstacle is :out_of_steps(_, _) { fail obstacle }

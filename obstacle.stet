@@ -21,7 +21,8 @@ pub type Obstacle =
   // The panel could be filled by itself, but only with some item that has reached its limit in this
   // batch. `items` has the first 20 of those that could be decoys, and `more` counts the rest.
   | reuse_limit(items: List<Text>, more: Size)
-  // The search took this many steps without an answer either way, so a panel may still exist.
+  // A search used up its steps without an answer either way, so a panel may still exist. `steps` is
+  // the question's `max_steps`, even for a search that had only a share of them.
   | out_of_steps(steps: Size, nearest_miss: Imbalance?)
 
 pub table Imbalance | description: Str {

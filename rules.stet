@@ -30,7 +30,8 @@ pub data Question {
   // some decoy as few. If one decoy has the answer's length and another its first letter, they
   // point to it between them.
   balances_traits: Bool = true,
-  // The most sets of decoys that a search may try, since ruling them all out can take years.
+  // The most sets of decoys that a search may try, since ruling them all out can take years. In an
+  // eased band, a search for swaps gets only a share of them.
   max_steps: Size = 50_000,
 }
 
@@ -65,6 +66,15 @@ internal fn Rules.new(bank: Bank, question: Question) -> Rules {
 internal fn Rules.at_low(self, low: Percent) -> Rules { Rules { ..self, low } }
 
 internal fn Rules.is_eased(self) -> Bool { @low < @question.band.low }
+
+// The most steps for one search for swaps. Easing may try dozens of lows, and near the limits, the
+// search at each of them would go over much the same panels again.
+internal fn Rules.max_swap_steps(self) -> Size {
+  claim result <= @question.max_steps
+
+  all = @question.max_steps
+  if @is_eased() { max(all / 50, min(all, 1_000)) } else { all }
+}
 
 internal spec fn Rules.is_for(self, bank: Bank, question: Question) -> Bool {
   identical(@bank, bank) and @question == question and bank.items.get(@answer) == question.answer
