@@ -23,7 +23,7 @@ internal fn Draft.adding(self, item: Id, edit memo: Memo) -> Draft {
     totals[@choices.size] += back
   }
 
-  Draft { choices: @choices + [item], totals }
+  Draft { choices: copy @choices + [item], totals }
 }
 
 internal fn Draft.tilt(self, rules: Rules) -> Tilt? { rules.tilt_given(@choices, @totals) }

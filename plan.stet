@@ -18,6 +18,8 @@ internal type Plan {
   internal readonly decoys: List<List<Id>>,
   internal readonly limits: List<Size?>,
   uses: List<Size>,
+  // For each item, the questions whose panels have it as a decoy and could give it up, in order.
+  internal readonly holders: List<List<Size>>,
 }
   claim @decoys.size == @rules.size and @uses.size == @limits.size
   claim every at, rules in @rules {
@@ -50,6 +52,7 @@ internal fn Plan.new(bank: Bank, take rules: List<Rules>, reuse: ReuseLimits) ->
     rules,
     limits: bank.items.map(item => reuse.by_item.get(item) else reuse.each_item),
     uses: List.filled(bank.items.size, Size(0)),
+    holders: List.filled(bank.items.size, List<Size>()),
   }
 }
 
@@ -74,18 +77,6 @@ internal fn Plan.used_up(self) -> BitSet {
   items
 }
 
-// For each item, the questions whose panels have it as a decoy, and could give it up.
-internal fn Plan.holders(self) -> List<List<Size>> {
-  var holders = List.filled(@uses.size, List<Size>())
-  for at, decoys in @decoys {
-    for decoy in decoys {
-      if decoy != @rules[at].named { holders[decoy].push(at) }
-    }
-  }
-
-  holders
-}
-
 // What a question's decoys would be with one replaced.
 internal fn Plan.swapped(self, at: Size, released: Id, taken: Id) -> List<Id> {
   @decoys[at].map(decoy => if decoy == released { taken } else { decoy })
@@ -103,6 +94,14 @@ internal fn Plan.assign(edit self, at: Size, take decoys: List<Id>) {
   require @rules[at].is_fair(decoys)
   require decoys.all(decoy => @decoys[at].has(decoy) or @has_room(decoy))
   claim @has_terms_of(old self) and @keeps_panels_of(old self) and not @decoys[at].is_empty()
+
+  for decoy in @decoys[at] { @holders[decoy].retain(holder => holder != at) }
+  for decoy in decoys {
+    edit holders = @holders[decoy]
+    if decoy != @rules[at].named {
+      holders.insert(holders.partition_point(holder => holder < at), at)
+    }
+  }
 
   for done, decoy in @decoys[at] {
     invariant every item, count in @uses {

@@ -29,7 +29,6 @@ fn Batch.may_free(edit self, item: Id) -> Bool {
 fn Batch.may_reach(edit self, candidates: [Id], needed: Size, swaps: Swaps) -> Bool {
   claim identical(@plan, old @plan)
 
-  holders = @plan.holders()
   var reach = copy (@dead_ends.get(swaps) else Reach {}), queue = Deque<Id>()
   for item in candidates {
     if reach.add(item, @plan.room(item)) { queue.push_back(item) }
@@ -37,11 +36,14 @@ fn Batch.may_reach(edit self, candidates: [Id], needed: Size, swaps: Swaps) -> B
   }
 
   while queue.pop_front() is some(released) {
-    decreases queue.size + holders.size - reach.items.count()
+    decreases queue.size + @plan.holders.size - reach.items.count()
 
-    for at in holders[released] {
+    for at in copy @plan.holders[released] {
+      others = @other_candidates(at, reach.items)
+      if others.is_empty() { continue }
+
       kept = @without(at, released)
-      for taken in @other_candidates(at, reach.items) {
+      for taken in others {
         if swaps == :fair and not kept.is_mended_by(@plan.rules[at], taken, edit @memo) { continue }
 
         if reach.add(taken, @plan.room(taken)) { queue.push_back(taken) }

@@ -26,20 +26,19 @@ fn Batch.swap_once(edit self, rules: Rules, candidates: [Id], edit steps: Steps)
   claim @plan.has_terms_of(old @plan) and @plan.keeps_panels_of(old @plan)
   claim if result is none { identical(@plan, old @plan) }
 
-  holders = @plan.holders()
   used_up = @plan.used_up()
   free = candidates.filter(item => not used_up.has(item))
   unmatched = rules.bank.traits.filter(column => rules.gives_away(column, free))
   for released in candidates {
     if steps.has_run_out { break }
-    if not used_up.has(released) or holders[released].is_empty() { continue }
+    if not used_up.has(released) or @plan.holders[released].is_empty() { continue }
 
     // These three only save work. Most items wouldn't give the question a panel, even if freed.
     if rules.named is some(named) and used_up.has(named) and released != named { continue }
     if unmatched.any(column => rules.gives_away(column, [released])) { continue }
     if search.find_around(rules, released, free, @plan, edit steps, edit @memo) is none { continue }
 
-    for holder in holders[released] {
+    for holder in copy @plan.holders[released] {
       kept = @without(holder, released)
       for taken in @replacements(holder, kept, used_up) {
         if not steps.take_one() { return none }
@@ -108,15 +107,15 @@ fn Batch.find_chain(
   edit chains: Map<Id, Swap>,
   edit steps: Steps,
 ) -> Id? {
-  holders = @plan.holders()
   var reached = BitSet.of([target]), queue = Deque<Id>()
   queue.push_back(target)
   while queue.pop_front() is some(released) {
-    decreases queue.size + holders.size - reached.count()
+    decreases queue.size + @plan.holders.size - reached.count()
 
-    for at in holders[released] {
+    chain = chain_from(released, chains)
+    for at in copy @plan.holders[released] {
       // Two swaps that are each fair may not be fair together.
-      if chain_from(released, chains).any(((_, swap)) => swap.at == at) { continue }
+      if chain.any(((_, swap)) => swap.at == at) { continue }
 
       kept = @without(at, released)
       for taken in @replacements(at, kept, reached) {
