@@ -18,6 +18,9 @@ import ./search { Steps }
 // A band can have most of the bank in it, which is too much to copy for each unfilled question.
 const max_listed = 20
 
+// Keeping this many for each panel takes about as much memory as the outcomes do.
+const max_kept_candidates = 256
+
 pub type Outcome = filled(Panel) | unfilled(Unfilled)
 
 internal fn build(
@@ -90,7 +93,10 @@ type Batch {
   plan: Plan,
   seed: Int,
   memo: Memo,
-  // For the panels that were asked to swap. As lists, these could take gigabytes.
+  // For the filled panels that have few, in the bank's order. This saves searching it again for a
+  // swap.
+  few_candidates: Map<Size, List<Id>> = Map(),
+  // For the others, once they're asked to swap. As lists, these could take gigabytes.
   known_candidates: Map<Size, BitSet> = Map(),
   // What has been found to have too little room, since the plan last changed.
   dead_ends: Map<Swaps, Reach> = Map(),
@@ -114,6 +120,7 @@ fn Batch.rank(edit self, at: Size, take candidates: List<Id>) -> List<Id> {
 fn Batch.other_candidates(edit self, at: Size, excluded: BitSet) -> List<Id> {
   claim identical(@plan, old @plan)
 
+  if @few_candidates.get(at) is some(few) { return few.filter(item => not excluded.has(item)) }
   if not @known_candidates.has(at) {
     @known_candidates[at] = BitSet.of(search.list_candidates(@plan.rules[at]))
   }
@@ -159,16 +166,21 @@ fn Batch.fill(edit self, at: Size) fails Obstacle {
   }
 
   rules = @plan.rules[at]
-  decoys = @choose(rules, @rank(at, search.list_candidates(rules)))
-  @settle(at, decoys)
+  candidates = @rank(at, search.list_candidates(rules))
+  decoys = @choose(rules, candidates)
+  @settle(at, decoys, candidates)
 }
 
-fn Batch.settle(edit self, at: Size, take decoys: List<Id>) {
+fn Batch.settle(edit self, at: Size, take decoys: List<Id>, candidates: [Id]) {
   claim @plan.has_terms_of(old @plan) and @plan.keeps_panels_of(old @plan)
   claim not @plan.decoys[at].is_empty()
 
   @plan.assign(at, decoys)
   @dead_ends.clear()
+  may_swap = candidates.any(item => @plan.limits[item] is not none)
+  if may_swap and candidates.size <= max_kept_candidates {
+    @few_candidates[at] = candidates.sorted()
+  }
 }
 
 // Returns fair decoys that all have room, and prefers those that come early in `candidates`. Other

@@ -95,7 +95,7 @@ fn Batch.ease(edit self, at: Size, floor: Percent, take first: Obstacle) -> Easi
     }
 
     @plan.lower_band(at, low)
-    @settle(at, decoys)
+    @settle(at, decoys, candidates)
     return Easing { asked_low: own.low, used_low: low, obstacle: above }
   }
 
