@@ -140,10 +140,10 @@ fn Batch.without(edit self, at: Size, released: Id) -> Draft {
   draft
 }
 
-// The items that a panel could take to complete what it has `kept`, in the order to try them.
-fn Batch.replacements(edit self, at: Size, kept: Draft, excluded: BitSet) -> List<Id> {
+// Puts the items that could complete what a panel has `kept` in the order to try them.
+fn Batch.rank_replacements(edit self, at: Size, kept: Draft, take others: List<Id>) -> List<Id> {
   rules = @plan.rules[at]
-  ranked = @rank(at, @other_candidates(at, excluded))
+  ranked = @rank(at, others)
   var lineup = Lineup(rules, kept, ranked, ranked), ordered = List<Id>()
   while lineup.next(next => search.merit(rules, next, edit @memo)) is some(item) {
     ordered.push(item)

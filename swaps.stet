@@ -39,8 +39,11 @@ fn Batch.swap_once(edit self, rules: Rules, candidates: [Id], edit steps: Steps)
     if search.find_around(rules, released, free, @plan, edit steps, edit @memo) is none { continue }
 
     for holder in copy @plan.holders[released] {
+      spare = @other_candidates(holder, used_up)
+      if spare.is_empty() { continue }
+
       kept = @without(holder, released)
-      for taken in @replacements(holder, kept, used_up) {
+      for taken in @rank_replacements(holder, kept, spare) {
         if not steps.take_one() { return none }
         if not kept.is_mended_by(@plan.rules[holder], taken, edit @memo) { continue }
 
@@ -117,8 +120,11 @@ fn Batch.find_chain(
       // Two swaps that are each fair may not be fair together.
       if chain.any(((_, swap)) => swap.at == at) { continue }
 
+      others = @other_candidates(at, reached)
+      if others.is_empty() { continue }
+
       kept = @without(at, released)
-      for taken in @replacements(at, kept, reached) {
+      for taken in @rank_replacements(at, kept, others) {
         if not steps.take_one() { return none }
         if not kept.is_mended_by(@plan.rules[at], taken, edit @memo) { continue }
 
