@@ -29,7 +29,8 @@ None.
     an accent is encoded.
 
 ## Other rules that a user would notice
-- How an accent is encoded makes no difference to the measures in `words`.
+- How an accent is encoded makes no difference to the measures in `words`. A stray space or an
+  invisible character does, since the measures get an item as it was given.
 - Sets of equivalents that overlap merge. Given big/large and large/huge, "huge" is never a decoy
   for "big", even if "large" has two meanings.
 - The center and the odd one out go by each choice's mean similarity to the other choices. The
@@ -67,8 +68,7 @@ None.
 - A question that isn't filled uses up nothing, and changes no other panel's decoys.
 - `:reuse_limit` lists its items in the order that they'd be tried as decoys, so a named one is
   first. If no swap can free the named one, it's listed alone.
-- A named decoy obeys every rule but the band, and earlier questions come before one that names a
-  decoy, even if they only happened to pick it.
+- Earlier questions come before one that names a decoy, even if they only happened to pick it.
 - A named decoy counts toward the band's size in an obstacle, once. An item that can't share a panel
   with it isn't a possible decoy, for `:giveaway` or `:reuse_limit`. That's any of its equivalents,
   and if the question has one decoy, every other item.

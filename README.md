@@ -74,12 +74,13 @@ Within the margin, the answer can still be the most central choice. On English w
 picking the choice most like the others is right about 30% of the time, where chance is 25%. A
 `margin` of 5 fills a few more panels in narrow bands, but makes that 55 to 65%.
 
-The answer always has a partner with its value of a trait, so a decoy that's alone with one can be
-ruled out. With `balances_traits`, among items that are otherwise equally good, those that leave fewer
-decoys alone are tried first. That's only a preference: confusions and an eased band's resemblance
-come before it, and it needn't find the best panel. On 2,304 English words with `length()`, guessing
-among the choices that share a length still wins 25% of panels in the band 0 to 30, 26% in 35 to 70,
-and 32% in 60 to 85, which has few items to choose from. It's about 35% if the batch eases from there.
+The answer always has a partner with its value of a trait, so a guesser can rule out a decoy that's
+alone with one. With `balances_traits`, among items that are otherwise equally good, those that leave
+fewer decoys alone are tried first. That's only a preference: confusions and an eased band's
+resemblance come before it, and it needn't find the best panel. On 2,304 English words with
+`length()`, guessing among the choices that share a length still wins 25% of panels in the band 0 to
+30, 26% in 35 to 70, and 32% in 60 to 85. It wins 35 to 40% where there's little to choose from: in a
+batch that eases from a hard band, or that uses up most of its band's items.
 
 `ReuseLimits { each_item, by_item }` says in how many of a batch's panels an item may be a decoy. By
 default there's no limit, and 0 keeps an item from being a decoy at all. Earlier questions come
@@ -99,10 +100,11 @@ first, but their panels swap decoys to make room for later ones.
 A mistake in the input, such as an unknown item, fails the whole call with a `Problem`.
 
 Each question compares its answer with every item. By spelling, 1,000 questions over 20,000 words
-take about 2 seconds. A question that the limits stop can cost far more, up to its `max_steps`, so a
-batch that asks for thousands of panels more than they allow can take minutes. Asking for all of
-2,500 English words, with `length()` and a limit of 1, takes up to 2 minutes, depending on the band
-and the margin. In the band 60 to 85 with `eases_to: 20`, it takes about 6 minutes.
+take about 4 seconds. A batch remembers the pairs that its searches have compared lately, in a few
+megabytes, so you needn't put a slow similarity in a table. A question that the limits stop can cost
+far more, up to its `max_steps`, so a large batch that asks for thousands of panels more than they
+allow can take minutes. Asking for all of 2,500 English words, with `length()` and a limit of 1, takes
+2 to 15 seconds, depending on the band and the margin, or 23 in the band 60 to 85 with `eases_to: 20`.
 
 ## Naming a decoy
 To drill "except" against "accept", ask `Question { answer: "except", band, includes: "accept" }`.
@@ -137,12 +139,22 @@ possible. If even `eases_to` isn't low enough, `Unfilled` has the obstacle in th
 In a batch, every question is first tried in its own band. Then those that are left are eased, in
 order, so easing costs no question its panel or its band. At each `low`, swaps are tried before the
 question goes lower. Any filled panel may swap decoys for it, within the band that it was filled in.
-Below the question's own band, a search for swaps gets a fiftieth of `max_steps`, but at least 1,000 or
-all of them. If it runs out, the obstacle is `:out_of_steps`. Raise `max_steps` to search harder.
 
-Easing from 85 to 0 with no limits, 1,000 questions over 20,000 words take about 4 seconds, or 10 if a
-trait keeps them all from being filled. Each `low` has its own `max_steps`, and easing goes on below a
-search that runs out. That's common with many decoys: with nine, 100 such questions take 20 seconds.
+Each `low` has its own `max_steps`, and easing goes on below a search that runs out. That's common with
+many decoys. Below the question's own band, a search for swaps gets only a fiftieth of `max_steps`, but
+at least 1,000, or all of them if they're fewer. If it runs out, the obstacle is `:out_of_steps`, so
+raise `max_steps` to spend more time on a batch with tight limits, and have it eased a little less.
+
+| An eased batch, by spelling unless it says otherwise | Seconds |
+|-|-|
+| 1,000 questions over 20,000 words, from 85 to 0, even if a trait keeps them all from being filled | 9 |
+| 100 of those, with nine decoys | 2 |
+| 1,000 vectors of 768 numbers, by meaning, from 70 to 20, with four decoys | 6 |
+| The same, with five decoys | 16 |
+| 204 long sentences, from 60 to 20, with four decoys | 1 |
+| 5,000 English words, from 60 to 20, with `length()` and a limit of 4 | 11 |
+| The same, with a limit of 3, which leaves no room to spare | 17 |
+| 3,333 questions over 10,000 words, from 60 to 20, with `length()` and a limit of 1 | 18 |
 
 ## Learning
 `bank.report_confusion(answer, mistaken)` records one mistake. `bank.report_pick(panel, choice)` also
@@ -195,7 +207,8 @@ Of obstacles:
 Of the bank and its learning:
 - A bank keeps the items, the similarity and the traits that you gave it, and starts with no
   tallies. Items are equivalent if they're in one set or in sets that overlap, and not otherwise.
-- A bank is refused only for a duplicate or unknown item, and a batch only for an unknown one.
+- A bank is refused just if it has a duplicate or unknown item, and a batch just for an unknown one.
+  So no two choices are duplicates. Working out which items look the same is only tested.
 - Resemblance follows the formula above, rounded down.
 - Without `caps_resemblance`, learning can make a fair set of decoys unfair in just one way: a decoy
   that had been picked is passed over. Even then, one whose similarity is in the band stays in it.
@@ -206,9 +219,9 @@ Of the bank and its learning:
 - `history` names only the bank's items, and its tallies add up to the bank's counts.
 
 No proof says that a panel is found when a fair one exists, that a question is eased no further than
-it has to be, or that the choices are well shuffled. Nor does one cover wording, such as `asked for
-by name`, or whether a trait's name describes it. The next section says how those are tested. The
-proofs cover calls that return, so they don't rule out a panic.
+it has to be, which fair decoys are preferred, or that the choices are well shuffled. Nor does one
+cover wording, such as `asked for by name`, or whether a trait's name describes it. The next section
+says how those are tested. The proofs cover calls that return, so they don't rule out a panic.
 
 promises.stet states the rules for panels, and bank.stet and learning.stet state the rest. They're
 proved with the similarity and the traits in `words`, and in proved.stet with ones that read from any
@@ -229,7 +242,11 @@ some of them, except in the tests of unusable room, of learning and of which dec
 - Without `caps_resemblance`, a panel that a new bank gives is still accepted after any history, and
   any panel is still accepted after more confusions.
 - Where only the band matters, the decoys are the items that fool people most. In an eased band
-  they're those with the highest resemblance, and that only settles ties.
+  they're those with the highest resemblance, and that only settles ties. A share of picks below a
+  tenth changes nothing that's shown, unless it changes a resemblance.
+- Where only one trait matters, no fair panel of up to three decoys leaves fewer alone with their
+  value, and confusions and resemblance still come first. Under any rules, a panel that gives up a
+  decoy takes one that leaves the fewest alone, if the rest are equally good and have room.
 - A lone question is eased to the highest `low` that has a fair panel, unless a search runs out of
   steps. An easing's obstacle is true of the band one point higher, and it isn't `:reuse_limit` if
   one swap would have filled the question at the time that it tried that band.
@@ -237,11 +254,17 @@ some of them, except in the tests of unusable room, of learning and of which dec
   easing can't fill changes no other panel's decoys.
 
 On invented words, it's tested that picking the choice most like the others, or least, wins at most
-45% of default panels, and that what a reason calls the same is so, for each trait in `words`.
+45% of default panels, that guessing by length wins at most 28% in three broad bands, and that what a
+reason calls the same is so, for each trait in `words`. On phrases written with any spacing, invisible
+characters and encoding, it's tested that a bank is refused just if two look the same.
 
 Examples test that a search which runs out of steps is reported as that. They also test the wording
 of reasons, obstacles, easings and problems, saving as JSON, the shuffling, the measures in `words`,
-that naming a decoy leaves the others in their order, and that course-sized batches are filled.
+that naming a decoy leaves the others in their order, that a drill with slips keeps changing, that
+seeds give the outcomes recorded for 2,000 plain batches, and that course-sized batches are filled.
 test/large.stet prints how long those take, and checks two times: that a batch which runs out of room
 takes at most six times as long as it does with no limits, and one that eases at most six times as
-long as it does without. Memory is measured only by hand.
+long as it does without. test/costly.stet checks that a slow similarity takes at most six times as long
+as a table of it. The programs in slow/ are run by hand. They check that for 1,000 vectors, and that an
+eased batch with no room to spare takes at most five times as long as with a limit one higher. Memory
+is measured only by hand: 20,000 eased questions over 20,000 words take about 30 MB.
