@@ -27,6 +27,8 @@ None.
 13. A reason says `asked for by name` just when that panel's question named that decoy.
 14. No two choices differ only in spacing, in the invisible characters that README.md lists, or in how
     an accent is encoded.
+15. A lone question that has a fair panel gets one, unless its search runs out of steps.
+16. A search that was cut short never blames the limits.
 
 ## Other rules that a user would notice
 - How an accent is encoded makes no difference to the measures in `words`. A stray space or an
