@@ -1,5 +1,7 @@
 import decoys { Outcome, Question, ReuseLimits, Unfilled, build_batch }
-import ./helpers { all_alike, ask, bank_of, by_number, decoys_in, letters }
+import ./helpers {
+  all_alike, ask, ask_plainly, bank_of, by_number, decoys_in, flat_bank, letters, said_with_limit,
+}
 
 fn summarize(outcomes: [Outcome]) -> List<Text> {
   outcomes.map(outcome => match outcome {
@@ -206,4 +208,12 @@ test "several panels can swap their decoys for one item that has no limit" {
   questions = [ask("10", 1, 95, 95), ask("20", 1, 95, 95), ask("15", 2, 90, 90)]
   reuse = ReuseLimits { by_item: Map.of_pairs([("5", 1), ("25", 1)]) }
   expect summarize(build_batch(bank, questions, each(0..20), reuse)) == ["15", "15", "25 5"]
+}
+
+// A batch keeps the candidates of a panel that has up to 256, and lists those of any other again.
+test "a panel swaps to its next best decoy, whether it has few candidates or many" {
+  var bank = flat_bank(each(257, 258))
+  for mistaken in ["7", "7", "9"] { bank.report_confusion("0", mistaken) }
+  questions = [ask_plainly("0", 1), Question { ..ask_plainly("1", 1), includes: "7" }]
+  expect said_with_limit(bank, questions, each(0..100)) == ["9", "7"]
 }

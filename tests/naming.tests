@@ -1,6 +1,9 @@
 import decoys { Band, Panel, Question, ReuseLimits, Unfilled, build_batch, build_panel }
 import json
-import ./helpers { ask, bank_of, by_number, decoys_in, lettered, letters, said, said_with_limit }
+import decoys/words
+import ./helpers {
+  ask, ask_plainly, bank_of, by_number, decoys_in, lettered, letters, said, said_with_limit,
+}
 
 const spread = "10 50 55 62"
 
@@ -217,4 +220,22 @@ test "no steps are spent on trying to free a decoy that an earlier question name
   bank = bank_of("10 45 46 47 48 49 50 51 52 53 54", by_number)
   questions = List.filled(2, Question { ..at_any_margin(naming("10", 2)), max_steps: 2 })
   expect said_with_limit(bank, questions, each(0..20))[1] == at_limit + "10"
+}
+
+test "a question that has to ease can lose its named decoy to a later one, unless that can swap" {
+  first = Question { ..at_any_margin(naming("10", 2)), eases_to: 80 }
+  questions = [first, Question { answer: "12", band: first.band, decoy_count: 1 }]
+  seed = each(0..100)
+  expect said_with_limit(bank_of("10 12 50 62", by_number), questions, seed)
+    == [`no panel for "50", even eased to 80: it needs an item that's at its reuse limit: 10`, "10"]
+
+  expect said_with_limit(bank_of("10 12 14 50 62", by_number), questions, seed)
+    == ["10 62, eased from 90 to 88; at 89, the band has 1 of the 2 items needed", "14"]
+}
+
+test "a named decoy is refused if merged sets of equivalents join it to the answer" {
+  equivalents = ["right correct", "right starboard"]
+  bank = bank_of("right correct starboard port", words.by_spelling, equivalents)
+  expect said(bank, Question { ..ask_plainly("starboard", 1), includes: "correct" }, each(0..100))
+    == `no panel for "starboard": the named decoy "correct" means the same as the answer`
 }

@@ -4,7 +4,8 @@ import decoys { Bank, Outcome, Panel, Question, ReuseLimits, Trait, build_batch,
 import random
 import ./easing_against_model { scores }
 import ./helpers {
-  all_alike, ask, ask_plainly, bank_of, decoys_in, flat_bank, lettered, letters, said_with_limit,
+  all_alike, ask, ask_plainly, bank_of, decoys_in, flat_bank, lettered, letters, said,
+  said_with_limit,
 }
 import ./model { World, name_a_decoy, number, random_hard_question, random_question, random_world }
 
@@ -68,6 +69,17 @@ test "decoys still vary with the seed, beyond those that have the answer's value
 test "decoys that are alone are still fair" {
   bank = bank_of("a1 a2 b1 c1", all_alike, traits: letters(1))
   expect decoys_in(build_panel(bank, ask_plainly("a1"), each(0..10))) == "a2 b1 c1"
+}
+
+test "a pair is always chosen over two decoys that are alone, unless traits aren't balanced" {
+  bank = bank_of("a1 a2 b1 b2 c1", all_alike, traits: letters(1))
+  var unbalanced = Set<Text>()
+  for seed in 0..100 {
+    expect said(bank, ask_plainly("a1"), seed) == "a2 b1 b2"
+    unbalanced.add(said(bank, Question { ..ask_plainly("a1"), balances_traits: false }, seed))
+  }
+
+  expect unbalanced == Set.of(["a2 b1 b2", "a2 b1 c1", "a2 b2 c1"])
 }
 
 test "a panel takes items with room, though swaps could free a pair" {

@@ -2,7 +2,7 @@
 
 import decoys { Band, Bank, Panel, Percent, Question, ReuseLimits, Tally, build_batch, build_panel }
 import random
-import ./helpers { ask_plainly, decoys_in, flat_bank }
+import ./helpers { ask_plainly, decoys_in, flat_bank, said }
 import ./model { World, name_some_decoys, random_question, random_world }
 
 fn having_seen(picked: Size, passed: Size) -> Bank {
@@ -26,6 +26,21 @@ test "a slip still counts in its decoy's resemblance and reason" {
   panel = try panels_of(having_seen(1, 7)).first_where(panel => decoys_in(panel) == "7")
   expect "{panel.decoys[0].reason}"
     == "50% like the answer; picked in 1 of 8 showings, so it counts as 54%"
+}
+
+test "a slip still brings its decoy into a harder band, or an eased one" {
+  bank = having_seen(1, 7)
+  seed = each(0..100)
+  [reached, missed, hard] = [54, 55, 60].map(low => Question {
+    answer: "0",
+    band: Band { low, high: 100 },
+    decoy_count: 1,
+  }) else panic("there are three")
+
+  expect said(bank, reached, seed) == "7"
+  expect said(bank, missed, seed) == `no panel for "0": the band has 0 of the 1 items needed`
+  expect said(bank, Question { ..hard, eases_to: 20 }, seed)
+    == "7, eased from 60 to 54; at 55, the band has 0 of the 1 items needed"
 }
 
 test "a learner who guesses one time in five goes on seeing new decoys" {

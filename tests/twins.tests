@@ -2,7 +2,8 @@
 
 import decoys { Bank, build_panel }
 import random
-import ./helpers { all_alike, ask }
+import decoys/words
+import ./helpers { all_alike, ask, ask_plainly }
 
 test "an item is refused if it differs from an earlier one only in what can't be seen" {
   (item, twin) = each<(Str, Str)>(
@@ -24,6 +25,13 @@ test "the items that are accepted are looked up and shown exactly as they were g
   panel = build_panel(bank, ask("night ", 5), 0)
   expect panel.answer == "night " and panel.choices.sorted() == bank.items.sorted()
   expect build_panel(bank, ask("night", 5), 0) fails :unknown_item("night")
+}
+
+test "a stray space counts in an item's spelling and length" {
+  bank = Bank(["night ", "light", "lights"], words.by_spelling, traits: [words.length()])
+  panel = build_panel(bank, ask_plainly("night ", 1), each(0..100))
+  expect panel.decoys.map(decoy => "{decoy.item}: {decoy.reason}")
+    == ["lights: 66% like the answer; same length"]
 }
 
 // The ways to write each letter. No way to write one looks like a way to write another. The last
