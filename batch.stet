@@ -1,6 +1,6 @@
 // Fills a batch's panels, in the order of its questions, and then eases those that are left.
 
-part easing, reach, swaps
+part choosing, easing, reach, swaps
 
 import bitset { BitSet }
 import random
@@ -14,9 +14,6 @@ import ./plan { Plan, ReuseLimits }
 import ./promises
 import ./rules { Question, Rules }
 import ./search { Steps }
-
-// A band can have most of the bank in it, which is too much to copy for each unfilled question.
-const max_listed = 20
 
 // Keeping this many for each panel takes about as much memory as the outcomes do.
 const max_kept_candidates = 256
@@ -180,41 +177,5 @@ fn Batch.settle(edit self, at: Size, take decoys: List<Id>, candidates: [Id]) {
   may_swap = candidates.any(item => @plan.limits[item] is not none)
   if may_swap and candidates.size <= max_kept_candidates {
     @few_candidates[at] = candidates.sorted()
-  }
-}
-
-// Returns fair decoys that all have room, and prefers those that come early in `candidates`. Other
-// panels may have swapped decoys to make that room.
-fn Batch.choose(edit self, rules: Rules, candidates: [Id]) -> List<Id> fails Obstacle {
-  proved require rules.has_candidates(candidates)
-  claim @plan.has_terms_of(old @plan) and @plan.keeps_panels_of(old @plan)
-  claim if fails { identical(@plan, old @plan) }
-  claim if fails Obstacle(obstacle) { rules.has_true_facts(obstacle) }
-
-  possible = search.around_named(rules, candidates)
-  free = possible.filter(item => @plan.has_room(item))
-  used_up = possible.filter(item => not @plan.has_room(item))
-  prove every item in possible { free.has(item) or used_up.has(item) }
-  prove rules.has_possible_decoys(free + used_up)
-  prove if used_up.is_empty() { rules.has_possible_decoys(free) }
-
-  search.find_with_all_steps(rules, free, @plan, edit @memo) catch obstacle {
-    if used_up.is_empty() { fail obstacle }
-
-    // If this fails too, then the limits aren't what's in the way.
-    _ = search.find_with_all_steps(rules, free + used_up, @plan, edit @memo)
-
-    // Freeing other items is no use if the named decoy can't be freed.
-    if rules.named is some(named) and not @may_free(named) { fail obstacle }
-
-    var steps = Steps { limit: rules.max_swap_steps() }
-    @rearrange(rules, free + used_up, edit steps) else {
-      // A search that was cut short hasn't shown that the limits are to blame.
-      if obstacle is :out_of_steps(_, _) { fail obstacle }
-      if steps.has_run_out { fail Obstacle.out_of_steps(rules.question.max_steps, none) }
-
-      listed = used_up.first_items(max_listed).map(item => rules.bank.items[item])
-      fail Obstacle.reuse_limit(listed, used_up.size - listed.size)
-    }
   }
 }

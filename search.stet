@@ -74,24 +74,22 @@ internal fn Steps.take_one(edit self) -> Bool {
   not @has_run_out
 }
 
-internal fn find_with_all_steps(
-  rules: Rules,
-  candidates: [Id],
-  plan: Plan,
-  edit memo: Memo,
-) -> List<Id> fails Obstacle {
-  claim if fails Obstacle(obstacle) and rules.has_possible_decoys(candidates) {
+internal type Finding = found(List<Id>) | stopped(Obstacle)
+
+// Runs `find_decoys` with all of the question's steps.
+internal fn among(rules: Rules, candidates: [Id], plan: Plan, edit memo: Memo) -> Finding {
+  claim if result is :stopped(obstacle) and rules.has_possible_decoys(candidates) {
     rules.has_true_facts(obstacle)
   }
 
-  claim if rules.lacks_named(candidates) {
-    fails Obstacle(obstacle) and rules.has_true_facts(obstacle)
-  }
-
-  claim if fails :out_of_steps(limit, _) { limit == rules.question.max_steps }
+  claim if result is :stopped(:out_of_steps(limit, _)) { limit == rules.question.max_steps }
 
   var steps = Steps { limit: rules.question.max_steps }
-  find_decoys(rules, candidates, plan, edit steps, edit memo)
+  decoys = find_decoys(rules, candidates, plan, edit steps, edit memo) catch obstacle {
+    return :stopped(obstacle)
+  }
+
+  :found(decoys)
 }
 
 // Returns a fair set of decoys, and prefers those that come early in `candidates`.
@@ -102,6 +100,8 @@ internal fn find_decoys(
   edit steps: Steps,
   edit memo: Memo,
 ) -> List<Id> fails Obstacle {
+  require not rules.lacks_named(candidates)
+
   if shortage(rules, candidates) is some(obstacle) { fail obstacle }
 
   var search = Search { rules, plan, steps }
@@ -245,18 +245,10 @@ fn shortage(rules: Rules, candidates: [Id]) -> Obstacle? {
     rules.has_true_facts(obstacle)
   }
 
-  claim if rules.lacks_named(candidates) {
-    result is some(obstacle) and rules.has_true_facts(obstacle)
-  }
-
   claim result is not some(:out_of_steps(_, _))
 
-  if rules.named is some(named) {
-    item = rules.bank.items[named]
-    if rules.bank.are_equivalent(rules.answer, named) { return :named_equivalent(item) }
-
-    // Nothing but its limit keeps it out of a search.
-    if not candidates.has(named) { return :reuse_limit([item], 0) }
+  if rules.named is some(named) and rules.bank.are_equivalent(rules.answer, named) {
+    return :named_equivalent(rules.bank.items[named])
   }
 
   needed = rules.question.decoy_count

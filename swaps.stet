@@ -6,22 +6,8 @@ part of batch
 // The panel of question `at` gives up `released`.
 data Swap { at: Size, released: Id }
 
-// Returns decoys for these rules that all have room, or none if its steps find no way to free
-// enough, and then it changes nothing. Filled panels stay filled either way.
-fn Batch.rearrange(edit self, rules: Rules, candidates: [Id], edit steps: Steps) -> List<Id>? {
-  claim @plan.has_terms_of(old @plan) and @plan.keeps_panels_of(old @plan)
-  claim if result is none { identical(@plan, old @plan) }
-
-  if not @may_make_room(candidates, rules.question.decoy_count) { return none }
-  if @swap_in_chains(rules, candidates, edit steps) is some(decoys) { return decoys }
-
-  var own_steps = Steps { limit: steps.limit }
-  decoys = @swap_once(rules, candidates, edit own_steps)
-  if own_steps.has_run_out { steps.has_run_out = true }
-  decoys
-}
-
-// Tries every way to make room with a single swap.
+// Tries every way to make room with a single swap. Returns decoys that all have room, or none if
+// its steps find no way to free enough, and then it changes nothing.
 fn Batch.swap_once(edit self, rules: Rules, candidates: [Id], edit steps: Steps) -> List<Id>? {
   claim @plan.has_terms_of(old @plan) and @plan.keeps_panels_of(old @plan)
   claim if result is none { identical(@plan, old @plan) }
@@ -59,8 +45,9 @@ fn Batch.swap_once(edit self, rules: Rules, candidates: [Id], edit steps: Steps)
   none
 }
 
-// This gives up for good on items that are stuck alongside the ones that it wanted. That loses
-// nothing if any item is as good as another, but the panel may have needed just those.
+// Like `swap_once`, but with any number of swaps. This gives up for good on items that are stuck
+// alongside the ones that it wanted. That loses nothing if any item is as good as another, but the
+// panel may have needed just those.
 fn Batch.swap_in_chains(edit self, rules: Rules, candidates: [Id], edit steps: Steps) -> List<Id>? {
   claim @plan.has_terms_of(old @plan) and @plan.keeps_panels_of(old @plan)
   claim if result is none { identical(@plan, old @plan) }
@@ -68,6 +55,8 @@ fn Batch.swap_in_chains(edit self, rules: Rules, candidates: [Id], edit steps: S
   var open = candidates.filter(item => @plan.limits[item] != 0)
   loop {
     decreases open.size
+
+    if rules.lacks_named(open) { return none }
 
     wanted = search.find_decoys(rules, open, @plan, edit steps, edit @memo) catch _ { return none }
     before = copy @plan
