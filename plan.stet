@@ -2,6 +2,7 @@
 
 import bitset { BitSet }
 import ./bank { Bank, Id, Percent }
+import ./holders { Holders }
 import ./promises
 import ./rules { Rules }
 
@@ -18,8 +19,7 @@ internal type Plan {
   internal readonly decoys: List<List<Id>>,
   internal readonly limits: List<Size?>,
   uses: List<Size>,
-  // For each item, the questions whose panels have it as a decoy and could give it up, in order.
-  internal readonly holders: List<List<Size>>,
+  internal readonly holders: Holders,
 }
   claim @decoys.size == @rules.size and @uses.size == @limits.size
   claim every at, rules in @rules {
@@ -52,7 +52,7 @@ internal fn Plan.new(bank: Bank, take rules: List<Rules>, reuse: ReuseLimits) ->
     rules,
     limits: bank.items.map(item => reuse.by_item.get(item) else reuse.each_item),
     uses: List.filled(bank.items.size, Size(0)),
-    holders: List.filled(bank.items.size, List<Size>()),
+    holders: Holders(bank.items.size),
   }
 }
 
@@ -95,13 +95,7 @@ internal fn Plan.assign(edit self, at: Size, take decoys: List<Id>) {
   require decoys.all(decoy => @decoys[at].has(decoy) or @has_room(decoy))
   claim @has_terms_of(old self) and @keeps_panels_of(old self) and not @decoys[at].is_empty()
 
-  for decoy in @decoys[at] { @holders[decoy].retain(holder => holder != at) }
-  for decoy in decoys {
-    edit holders = @holders[decoy]
-    if decoy != @rules[at].named {
-      holders.insert(holders.partition_point(holder => holder < at), at)
-    }
-  }
+  @holders.update(at, @decoys[at], decoys, @rules[at].named)
 
   for done, decoy in @decoys[at] {
     invariant every item, count in @uses {

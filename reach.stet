@@ -36,9 +36,9 @@ fn Batch.may_reach(edit self, candidates: [Id], needed: Size, swaps: Swaps) -> B
   }
 
   while queue.pop_front() is some(released) {
-    decreases queue.size + @plan.holders.size - reach.items.count()
+    decreases queue.size + @plan.limits.size - reach.items.count()
 
-    for at in copy @plan.holders[released] {
+    for at in copy @plan.holders.of(released) {
       others = @other_candidates(at, reach.items)
       if others.is_empty() { continue }
 

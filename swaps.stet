@@ -17,14 +17,14 @@ fn Batch.swap_once(edit self, rules: Rules, candidates: [Id], edit steps: Steps)
   unmatched = rules.bank.traits.filter(column => rules.gives_away(column, free))
   for released in candidates {
     if steps.has_run_out { break }
-    if not used_up.has(released) or @plan.holders[released].is_empty() { continue }
+    if not used_up.has(released) or @plan.holders.of(released).is_empty() { continue }
 
     // These three only save work. Most items wouldn't give the question a panel, even if freed.
     if rules.named is some(named) and used_up.has(named) and released != named { continue }
     if unmatched.any(column => rules.gives_away(column, [released])) { continue }
     if search.find_around(rules, released, free, @plan, edit steps, edit @memo) is none { continue }
 
-    for holder in copy @plan.holders[released] {
+    for holder in copy @plan.holders.of(released) {
       spare = @other_candidates(holder, used_up)
       if spare.is_empty() { continue }
 
@@ -102,10 +102,10 @@ fn Batch.find_chain(
   var reached = BitSet.of([target]), queue = Deque<Id>()
   queue.push_back(target)
   while queue.pop_front() is some(released) {
-    decreases queue.size + @plan.holders.size - reached.count()
+    decreases queue.size + @plan.limits.size - reached.count()
 
     chain = chain_from(released, chains)
-    for at in copy @plan.holders[released] {
+    for at in copy @plan.holders.of(released) {
       // Two swaps that are each fair may not be fair together.
       if chain.any(((_, swap)) => swap.at == at) { continue }
 
