@@ -5,6 +5,7 @@ part choosing, easing, reach, swaps
 import bitset { BitSet }
 import random
 import ./bank { Bank, Id, Percent }
+import ./candidates { CandidateCache }
 import ./draft { Draft }
 import ./memo { Memo }
 import ./obstacle { Obstacle, Unfilled }
@@ -14,9 +15,6 @@ import ./plan { Plan, ReuseLimits }
 import ./promises
 import ./rules { Question, Rules }
 import ./search { Steps }
-
-// Keeping this many for each panel takes about as much memory as the outcomes do.
-const max_kept_candidates = 256
 
 pub type Outcome = filled(Panel) | unfilled(Unfilled)
 
@@ -90,11 +88,7 @@ type Batch {
   plan: Plan,
   seed: Int,
   memo: Memo,
-  // For the filled panels that have few, in the bank's order. This saves searching it again for a
-  // swap.
-  few_candidates: Map<Size, List<Id>> = Map(),
-  // For the others, once they're asked to swap. As lists, these could take gigabytes.
-  known_candidates: Map<Size, BitSet> = Map(),
+  candidates: CandidateCache = CandidateCache(),
   // What has been found to have too little room, since the plan last changed.
   dead_ends: Map<Swaps, Reach> = Map(),
 }
@@ -111,20 +105,6 @@ fn Batch.rng(self, at: Size, purpose: Purpose) -> random.Rng {
 fn Batch.rank(edit self, at: Size, take candidates: List<Id>) -> List<Id> {
   var rng = @rng(at, :choosing)
   search.rank(@plan.rules[at], candidates, edit rng, edit @memo)
-}
-
-// A question's candidates, apart from those in `excluded`.
-fn Batch.other_candidates(edit self, at: Size, excluded: BitSet) -> List<Id> {
-  claim identical(@plan, old @plan)
-
-  if @few_candidates.get(at) is some(few) { return few.filter(item => not excluded.has(item)) }
-  if not @known_candidates.has(at) {
-    @known_candidates[at] = BitSet.of(search.list_candidates(@plan.rules[at]))
-  }
-
-  var others = copy @known_candidates[at]
-  others.remove_all(excluded)
-  others.list()
 }
 
 // What's left of a filled panel once it gives up a decoy.
@@ -175,7 +155,5 @@ fn Batch.settle(edit self, at: Size, take decoys: List<Id>, candidates: [Id]) {
   @plan.assign(at, decoys)
   @dead_ends.clear()
   may_swap = candidates.any(item => @plan.limits[item] is not none)
-  if may_swap and candidates.size <= max_kept_candidates {
-    @few_candidates[at] = candidates.sorted()
-  }
+  if may_swap { @candidates.offer(at, candidates) }
 }

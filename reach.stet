@@ -39,7 +39,7 @@ fn Batch.may_reach(edit self, candidates: [Id], needed: Size, swaps: Swaps) -> B
     decreases queue.size + @plan.limits.size - reach.items.count()
 
     for at in copy @plan.holders.of(released) {
-      others = @other_candidates(at, reach.items)
+      others = @candidates.others(at, @plan.rules[at], reach.items)
       if others.is_empty() { continue }
 
       kept = @without(at, released)

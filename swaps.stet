@@ -25,7 +25,7 @@ fn Batch.swap_once(edit self, rules: Rules, candidates: [Id], edit steps: Steps)
     if search.find_around(rules, released, free, @plan, edit steps, edit @memo) is none { continue }
 
     for holder in copy @plan.holders.of(released) {
-      spare = @other_candidates(holder, used_up)
+      spare = @candidates.others(holder, @plan.rules[holder], used_up)
       if spare.is_empty() { continue }
 
       kept = @without(holder, released)
@@ -109,7 +109,7 @@ fn Batch.find_chain(
       // Two swaps that are each fair may not be fair together.
       if chain.any(((_, swap)) => swap.at == at) { continue }
 
-      others = @other_candidates(at, reached)
+      others = @candidates.others(at, @plan.rules[at], reached)
       if others.is_empty() { continue }
 
       kept = @without(at, released)
