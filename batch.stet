@@ -1,6 +1,6 @@
 // Fills a batch's panels, in the order of its questions, and then eases those that are left.
 
-part choosing, easing, reach, swaps
+part choosing, easing, reach, swaps, walk
 
 import bitset { BitSet }
 import random
@@ -105,28 +105,6 @@ fn Batch.rng(self, at: Size, purpose: Purpose) -> random.Rng {
 fn Batch.rank(edit self, at: Size, take candidates: List<Id>) -> List<Id> {
   var rng = @rng(at, :choosing)
   search.rank(@plan.rules[at], candidates, edit rng, edit @memo)
-}
-
-// What's left of a filled panel once it gives up a decoy.
-fn Batch.without(edit self, at: Size, released: Id) -> Draft {
-  var draft = Draft(@plan.rules[at].answer)
-  for decoy in @plan.decoys[at] {
-    if decoy != released { draft = draft.adding(decoy, edit @memo) }
-  }
-
-  draft
-}
-
-// Puts the items that could complete what a panel has `kept` in the order to try them.
-fn Batch.rank_replacements(edit self, at: Size, kept: Draft, take others: List<Id>) -> List<Id> {
-  rules = @plan.rules[at]
-  ranked = @rank(at, others)
-  var lineup = Lineup(rules, kept, ranked, ranked), ordered = List<Id>()
-  while lineup.next(next => search.merit(rules, next, edit @memo)) is some(item) {
-    ordered.push(item)
-  }
-
-  ordered
 }
 
 fn Batch.lay_out(self, at: Size, take easing: Easing?) -> Panel {

@@ -3,9 +3,6 @@
 
 part of batch
 
-// Which swaps to follow: those that keep a panel fair as it stands, or any within its band.
-type Swaps = fair | in_band
-
 // Some items, with all those that swaps lead to from them, and the room that they have in all.
 data Reach { items: BitSet = BitSet.new(), room: Int = 0 }
 
@@ -35,20 +32,17 @@ fn Batch.may_reach(edit self, candidates: [Id], needed: Size, swaps: Swaps) -> B
     if reach.room >= needed { return true }
   }
 
+  // Counting takes none of the question's steps.
+  var steps = Steps { limit: Size.largest() }
   while queue.pop_front() is some(released) {
     decreases queue.size + @plan.limits.size - reach.items.count()
 
-    for at in copy @plan.holders.of(released) {
-      others = @candidates.others(at, @plan.rules[at], reach.items)
-      if others.is_empty() { continue }
+    var walk = Walk(@plan, released, swaps)
+    while @next_swap(edit walk, reach.items, edit steps) is some(swap) {
+      decreases (walk.holders.size, walk.unoffered())
 
-      kept = @without(at, released)
-      for taken in others {
-        if swaps == :fair and not kept.is_mended_by(@plan.rules[at], taken, edit @memo) { continue }
-
-        if reach.add(taken, @plan.room(taken)) { queue.push_back(taken) }
-        if reach.room >= needed { return true }
-      }
+      if reach.add(swap.taken, @plan.room(swap.taken)) { queue.push_back(swap.taken) }
+      if reach.room >= needed { return true }
     }
   }
 

@@ -3,9 +3,6 @@
 
 part of batch
 
-// The panel of question `at` gives up `released`.
-data Swap { at: Size, released: Id }
-
 // Tries every way to make room with a single swap. Returns decoys that all have room, or none if
 // its steps find no way to free enough, and then it changes nothing.
 fn Batch.swap_once(edit self, rules: Rules, candidates: [Id], edit steps: Steps) -> List<Id>? {
@@ -24,21 +21,15 @@ fn Batch.swap_once(edit self, rules: Rules, candidates: [Id], edit steps: Steps)
     if unmatched.any(column => rules.gives_away(column, [released])) { continue }
     if search.find_around(rules, released, free, @plan, edit steps, edit @memo) is none { continue }
 
-    for holder in copy @plan.holders.of(released) {
-      spare = @candidates.others(holder, @plan.rules[holder], used_up)
-      if spare.is_empty() { continue }
+    var walk = Walk(@plan, released, :best_first)
+    while @next_swap(edit walk, used_up, edit steps) is some(swap) {
+      decreases (walk.holders.size, walk.unoffered())
 
-      kept = @without(holder, released)
-      for taken in @rank_replacements(holder, kept, spare) {
-        if not steps.take_one() { return none }
-        if not kept.is_mended_by(@plan.rules[holder], taken, edit @memo) { continue }
-
-        left = free.filter(item => item != taken or @plan.has_room(item, 2))
-        decoys =
-          search.find_around(rules, released, left, @plan, edit steps, edit @memo) else continue
-        @plan.assign(holder, @plan.swapped(holder, released, taken))
-        return decoys
-      }
+      left = free.filter(item => item != swap.taken or @plan.has_room(item, 2))
+      decoys =
+        search.find_around(rules, released, left, @plan, edit steps, edit @memo) else continue
+      @apply(swap)
+      return decoys
     }
   }
 
@@ -79,7 +70,8 @@ fn Batch.make_room(edit self, rules: Rules, wanted: [Id], edit steps: Steps) -> 
     reserved = if item == rules.named { [item] } else { wanted }
     var chains = Map<Id, Swap>()
     if @find_chain(item, reserved, edit chains, edit steps) is some(end) {
-      @apply_chain(end, chains)
+      // Each swap frees the item that the next one takes.
+      for swap in chain_from(end, chains) { @apply(swap) }
     } else {
       // Freeing any item that the search reached would have freed this one, unless that took
       // a second swap in some panel.
@@ -91,7 +83,7 @@ fn Batch.make_room(edit self, rules: Rules, wanted: [Id], edit steps: Steps) -> 
 }
 
 // Searches breadth first for swaps that free `target`, and returns the spare item that the last of
-// them takes. `chains` gets each item that a panel could take, and what it would give up for it.
+// them takes. `chains` gets each item that a panel could take, with the swap that takes it.
 fn Batch.find_chain(
   edit self,
   target: Id,
@@ -104,47 +96,40 @@ fn Batch.find_chain(
   while queue.pop_front() is some(released) {
     decreases queue.size + @plan.limits.size - reached.count()
 
-    chain = chain_from(released, chains)
-    for at in copy @plan.holders.of(released) {
-      // Two swaps that are each fair may not be fair together.
-      if chain.any(((_, swap)) => swap.at == at) { continue }
+    // Two swaps in one panel may each be fair, and not be fair together.
+    var walk = Walk(@plan, released, :best_first)
+    for earlier in chain_from(released, chains) { walk.skip(earlier.at) }
 
-      others = @candidates.others(at, @plan.rules[at], reached)
-      if others.is_empty() { continue }
+    while @next_swap(edit walk, reached, edit steps) is some(swap) {
+      decreases (walk.holders.size, walk.unoffered())
 
-      kept = @without(at, released)
-      for taken in @rank_replacements(at, kept, others) {
-        if not steps.take_one() { return none }
-        if not kept.is_mended_by(@plan.rules[at], taken, edit @memo) { continue }
-
-        reached.add(taken)
-        chains[taken] = Swap { at, released }
-        if @plan.has_room(taken, if wanted.has(taken) { 2 } else { 1 }) { return taken }
-        queue.push_back(taken)
-      }
+      taken = swap.taken
+      reached.add(taken)
+      chains[taken] = swap
+      if @plan.has_room(taken, if wanted.has(taken) { 2 } else { 1 }) { return taken }
+      queue.push_back(taken)
     }
+
+    if steps.has_run_out { break }
   }
 
   none
 }
 
-// Each swap frees the item that the next one takes.
-fn Batch.apply_chain(edit self, end: Id, chains: Map<Id, Swap>) {
-  claim @plan.has_terms_of(old @plan) and @plan.keeps_panels_of(old @plan)
-
-  for (taken, swap) in chain_from(end, chains) {
-    @plan.assign(swap.at, @plan.swapped(swap.at, swap.released, taken))
-  }
-}
-
-// The swaps that lead from `end` back to the target, each with the item that it takes.
-fn chain_from(end: Id, chains: Map<Id, Swap>) -> List<(Id, Swap)> {
-  var chain = List<(Id, Swap)>(), taken = end
+// The swaps that lead from `end` back to the target.
+fn chain_from(end: Id, chains: Map<Id, Swap>) -> List<Swap> {
+  var chain = List<Swap>(), taken = end
   for _ in 0..chains.size {
     swap = chains.get(taken) else break
-    chain.push((taken, swap))
+    chain.push(swap)
     taken = swap.released
   }
 
   chain
+}
+
+fn Batch.apply(edit self, swap: Swap) {
+  claim @plan.has_terms_of(old @plan) and @plan.keeps_panels_of(old @plan)
+
+  @plan.assign(swap.at, @plan.swapped(swap.at, swap.released, swap.taken))
 }
