@@ -9,7 +9,7 @@ import ./candidates { CandidateCache }
 import ./draft { Draft }
 import ./memo { Memo }
 import ./obstacle { Obstacle, Unfilled }
-import ./pairing { Lineup }
+import ./order { Ranking }
 import ./panel { Easing, Panel }
 import ./plan { Plan, ReuseLimits }
 import ./promises
@@ -102,11 +102,6 @@ fn Batch.rng(self, at: Size, purpose: Purpose) -> random.Rng {
   random.stream(@seed, 2 * (at * rules.bank.items.size + rules.answer) + Int(purpose))
 }
 
-fn Batch.rank(edit self, at: Size, take candidates: List<Id>) -> List<Id> {
-  var rng = @rng(at, :choosing)
-  search.rank(@plan.rules[at], candidates, edit rng, edit @memo)
-}
-
 fn Batch.lay_out(self, at: Size, take easing: Easing?) -> Panel {
   var rng = @rng(at, :laying_out)
   panel.lay_out(@plan.rules[at], @plan.decoys[at], easing, edit rng)
@@ -121,7 +116,8 @@ fn Batch.fill(edit self, at: Size) fails Obstacle {
   }
 
   rules = @plan.rules[at]
-  candidates = @rank(at, search.list_candidates(rules))
+  var rng = @rng(at, :choosing)
+  candidates = order.rank(rules, :by_lead, search.list_candidates(rules), edit rng, edit @memo)
   decoys = @choose(rules, candidates)
   @settle(at, decoys, candidates)
 }

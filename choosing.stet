@@ -14,7 +14,7 @@ fn Batch.choose(edit self, rules: Rules, candidates: [Id]) -> List<Id> fails Obs
   claim if fails { identical(@plan, old @plan) }
   claim if fails Obstacle(obstacle) { rules.has_true_facts(obstacle) }
 
-  (free, used_up) = split_by_room(rules, search.around_named(rules, candidates), @plan)
+  (free, used_up) = order.split_by_room(rules, order.around_named(rules, candidates), @plan)
 
   // 1. Search the items with room, unless they lack the named decoy. If they're all that there is,
   // whatever stops this search is to blame.
@@ -48,18 +48,6 @@ fn Batch.choose(edit self, rules: Rules, candidates: [Id]) -> List<Id> fails Obs
   }
 
   fail blame_limits(rules, used_up)
-}
-
-// Returns the possible decoys that have room, and then those that don't. Both keep their order.
-fn split_by_room(rules: Rules, possible: [Id], plan: Plan) -> (List<Id>, List<Id>) {
-  proved require rules.has_possible_decoys(possible)
-  claim rules.has_possible_decoys(result.0 + result.1)
-  claim if result.1.is_empty() { rules.has_possible_decoys(result.0) }
-
-  free = possible.filter(item => plan.has_room(item))
-  used_up = possible.filter(item => not plan.has_room(item))
-  prove every item in possible { free.has(item) or used_up.has(item) }
-  (free, used_up)
 }
 
 fn blame_limits(rules: Rules, used_up: [Id]) -> Obstacle {

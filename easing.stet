@@ -70,7 +70,7 @@ fn Batch.ease(edit self, at: Size, floor: Percent, take first: Obstacle) -> Easi
   own = @plan.rules[at]
   tiers = list_tiers(own)
   var rng = @rng(at, :choosing), above = first
-  var candidates = rank_tier(own.at_low(floor), tiers[own.low], edit rng, edit @memo)
+  var candidates = rank_tier(own, :by_resemblance, tiers[own.low], edit rng, edit @memo)
   proof last_tier_is_own_band(own, tiers[own.low], candidates)
   for low in reverse floor..own.low {
     // Here `low` is the one that was last ruled out, so it's one more than the body sees.
@@ -85,8 +85,8 @@ fn Batch.ease(edit self, at: Size, floor: Percent, take first: Obstacle) -> Easi
 
     rules = own.at_low(low)
 
-    // These all have the same resemblance, so they rank as they would in the question's own band.
-    added = rank_tier(own, tiers[low], edit rng, edit @memo)
+    // These all have the same resemblance, so it needn't be worked out to rank them.
+    added = rank_tier(own, :by_lead, tiers[low], edit rng, edit @memo)
     proof tier_widens_band(own, low, tiers[low], candidates, added)
     candidates += added
     decoys = @choose(rules, candidates) catch obstacle {
@@ -124,11 +124,17 @@ fn list_tiers(own: Rules) -> List<List<Id>> {
 }
 
 // The items of a tier that could be decoys, in the order to try them.
-fn rank_tier(rules: Rules, tier: [Id], edit rng: random.Rng, edit memo: Memo) -> List<Id> {
+fn rank_tier(
+  rules: Rules,
+  ranking: Ranking,
+  tier: [Id],
+  edit rng: random.Rng,
+  edit memo: Memo,
+) -> List<Id> {
   claim has_candidates_of(rules, tier, result)
 
   candidates = tier.filter(item => not rules.bank.are_equivalent(rules.answer, item))
-  search.rank(rules, candidates, edit rng, edit memo)
+  order.rank(rules, ranking, candidates, edit rng, edit memo)
 }
 
 // The terms that claims use for easing.

@@ -5,10 +5,6 @@ part of bank
 // The similarity counts for as much as this many showings, so that one slip doesn't outweigh it.
 const prior_showings = 3
 
-// A decoy that fools people less often than this, in percent, may only have met careless slips. To
-// favor it would keep it in every panel, and a drill's choices could be memorized.
-const least_telling_share = 10
-
 // How often `decoy` was picked, and how often passed over, when `answer` was right.
 pub data Tally is Json { answer: Text, decoy: Text, picked: Size = 0, passed: Size = 0 }
 
@@ -17,14 +13,6 @@ internal data Counts { picked: Size = 0, passed: Size = 0 }
 // The part of `whole` that matches how often the decoy is picked, rounded down.
 internal fn Counts.share_of(self, whole: Percent) -> Percent {
   whole * @picked / (prior_showings + @picked + @passed)
-}
-
-// How far its confusions put a decoy ahead of those that were never picked.
-internal fn Counts.lead(self) -> Percent {
-  claim (result > 0) == (10 * @picked >= 3 + @picked + @passed)
-
-  share = @share_of(100)
-  if share >= least_telling_share { share } else { 0 }
 }
 
 internal fn Counts.resemblance(self, similarity: Percent) -> Percent {

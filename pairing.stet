@@ -1,5 +1,5 @@
 // Prefers decoys that share their values of the traits with other choices. The answer always does,
-// so a guesser can rule out any decoy that's alone with one.
+// so a guesser can rule out any decoy that's alone with one. order.stet says where this comes in.
 
 import ./bank { Column, Id }
 import ./draft { Draft }
@@ -29,14 +29,14 @@ internal fn Lineup.new(rules: Rules, draft: Draft, items: [Id], open: [Id]) -> L
   }
 }
 
-// Neighbors are equally good if they have the same merit.
-internal fn Lineup.next<Merit: Equal>(edit self, merit: fn(Id) -> Merit) -> Id? {
+// `are_tied` says whether two items are equally good. Any that are have to be neighbors.
+internal fn Lineup.next(edit self, are_tied: fn(Id, Id) -> Bool) -> Id? {
   if @due.pop() is some(item) { return item }
 
   while @rest.first() is some(item) {
     decreases @rest.size
 
-    if @passed.first() is some((_, earlier)) and merit(item) != merit(earlier) { break }
+    if @passed.first() is some((_, earlier)) and not are_tied(item, earlier) { break }
 
     @rest = @rest[1..]
     alone = @outlooks.sum(outlook => outlook.count_alone(item, @later))
@@ -81,13 +81,18 @@ fn Outlook.new(column: Column, choices: [Id], open: [Id]) -> Outlook {
 fn Outlook.count_alone(self, item: Id, later: Int) -> Int {
   kind = @column.kinds[item]
   (stranded, waiting, partners) = match @chosen[kind] {
+    // Nothing else has its value, so it's alone for good.
     0 if @open[kind] == 1 => (1, @waiting, @partners)
+    // Its value is new, so it waits, and the other items with that value become partners.
     0 => (0, @waiting + 1, @partners + @open[kind] - 1)
+    // It's the partner of a choice that was waiting.
     1 => (0, @waiting - 1, @partners - 1)
+    // It joins choices that are already paired, and so only uses up a partner.
     else => (0, @waiting, @partners - 1)
   }
 
-  // One place that's left over can't hold a new pair.
+  // Each later decoy can pair off one choice that's waiting. If just one place is left over after
+  // that, and no partner is, it can't hold a new pair.
   is_last_alone = later == waiting + 1 and partners == waiting
   stranded + max(waiting - later, 0) + Int(is_last_alone)
 }

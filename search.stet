@@ -1,10 +1,10 @@
 // Finds the decoys for one panel.
 
-import random
 import ./bank { Id }
 import ./draft { Draft }
 import ./memo { Memo }
 import ./obstacle { Obstacle }
+import ./order
 import ./pairing { Lineup }
 import ./plan { Plan }
 import ./promises
@@ -24,41 +24,6 @@ internal fn list_candidates(rules: Rules) -> List<Id> {
   }
 
   candidates
-}
-
-// Puts candidates in the order to try them. Those with the same merit are in a random order, so
-// that a learner can't memorize an answer's company.
-internal fn rank(
-  rules: Rules,
-  take candidates: List<Id>,
-  edit rng: random.Rng,
-  edit memo: Memo,
-) -> List<Id> {
-  claim is_permutation(result, old candidates)
-
-  rng.shuffle(edit candidates)
-  candidates.sort_by_int(item => -merit(rules, item, edit memo))
-  candidates
-}
-
-// The items that fool people most often are best, and the rest of the band is equally good. An
-// eased band isn't, so there that only settles ties in resemblance.
-internal fn merit(rules: Rules, item: Id, edit memo: Memo) -> Int {
-  lead = rules.bank.counts(rules.answer, item).lead()
-  if rules.is_eased() { 101 * memo.resemblance(rules.answer, item) + lead } else { lead }
-}
-
-// Puts the named decoy ahead of the candidates that could join it. This comes after they're ranked,
-// so that naming one doesn't change the order of the others.
-internal fn around_named(rules: Rules, candidates: [Id]) -> List<Id> {
-  proved require rules.has_candidates(candidates)
-  claim rules.has_possible_decoys(result)
-
-  named = rules.named else return copy candidates
-  others = candidates.filter(item => item != named and not rules.is_displaced(item))
-  proof lists_each_candidate_once(rules, candidates)
-  proof counts_possible_decoys(rules, [named] + others)
-  [named] + others
 }
 
 // How many sets of decoys a search may try, and how many it has.
@@ -161,7 +126,7 @@ fn Search.extend(edit self, draft: Draft, open: [Id], edit memo: Memo) -> List<I
   // A panel that's balanced at each size is the quickest to finish. But a later decoy can make up
   // for a tilt, so the items that cause one are only put off.
   var tried = Set<Id>(), put_off = List<(Int, Id)>()
-  while lineup.next(next => @worth(next, edit memo)) is some(item) {
+  while lineup.next((a, b) => order.are_tied(@rules, @plan, a, b, edit memo)) is some(item) {
     if not @steps.take_one() {
       fail Obstacle.out_of_steps(@steps.limit, @nearest_miss?.imbalance)
     }
@@ -229,11 +194,6 @@ fn Search.next_choices(self, chosen: [Id], open: [Id], missing: Int) -> List<Id>
   choices
 }
 
-// Pairing decoys off isn't worth a swap, so an item without room is never as good as one with it.
-fn Search.worth(self, item: Id, edit memo: Memo) -> (Bool, Int) {
-  (@plan.has_room(item), merit(@rules, item, edit memo))
-}
-
 fn Search.note_miss(edit self, tilt: Tilt) {
   if @nearest_miss is some(nearest) and nearest.excess <= tilt.excess { return }
   @nearest_miss = tilt
@@ -264,43 +224,4 @@ fn shortage(rules: Rules, candidates: [Id]) -> Obstacle? {
   } else {
     :too_many_equivalents(distinct, needed)
   }
-}
-
-// A list that has every candidate, and is no longer than their number, has room for nothing else.
-proof fn lists_each_candidate_once(rules: Rules, candidates: [Id]) {
-  require rules.has_candidates(candidates)
-  claim candidates.all_distinct(item => item)
-  claim every item in candidates {
-    item < rules.bank.items.size
-      and promises.is_candidate(rules.bank, rules.question, rules.low, rules.answer, item)
-  }
-
-  wanted = range_list(0, rules.bank.items.size).filter(
-    item => promises.is_candidate(rules.bank, rules.question, rules.low, rules.answer, item)
-  )
-
-  pigeonhole(wanted, item => item, candidates)
-}
-
-proof fn counts_possible_decoys(rules: Rules, items: [Id]) {
-  require items.all_distinct(item => item)
-  require every item in items { item < rules.bank.items.size }
-  require every item in 0..rules.bank.items.size {
-    items.has(item)
-      == promises.could_be_decoy(rules.bank, rules.question, rules.low, rules.answer, item)
-  }
-
-  claim rules.has_possible_decoys(items)
-
-  wanted = range_list(0, rules.bank.items.size).filter(
-    item => promises.could_be_decoy(rules.bank, rules.question, rules.low, rules.answer, item)
-  )
-
-  prove items.size <= wanted.size by {
-    prove every item in 0..rules.bank.items.size { items.has(item) == wanted.has(item) }
-    prove every item in items { wanted.has(item) }
-    pigeonhole(items, item => item, wanted)
-  }
-
-  pigeonhole(wanted, item => item, items)
 }

@@ -74,19 +74,11 @@ fn Batch.visit(edit self, at: Size, walk: Walk, excluded: BitSet) -> Visit? {
     if decoy != walk.released { kept = kept.adding(decoy, edit @memo) }
   }
 
-  if walk.swaps == :best_first { replacements = @rank_replacements(at, kept, replacements) }
-  replacements.reverse()
-  Visit { at, kept, replacements }
-}
-
-// Puts the items that could complete what a panel has `kept` in the order to try them.
-fn Batch.rank_replacements(edit self, at: Size, kept: Draft, take others: List<Id>) -> List<Id> {
-  rules = @plan.rules[at]
-  ranked = @rank(at, others)
-  var lineup = Lineup(rules, kept, ranked, ranked), ordered = List<Id>()
-  while lineup.next(next => search.merit(rules, next, edit @memo)) is some(item) {
-    ordered.push(item)
+  if walk.swaps == :best_first {
+    var rng = @rng(at, :choosing)
+    replacements = order.rank_replacements(rules, kept, replacements, edit rng, edit @memo)
   }
 
-  ordered
+  replacements.reverse()
+  Visit { at, kept, replacements }
 }
