@@ -5,6 +5,7 @@ part learning
 import graph
 import json { Json }
 import unicode
+import ./column { Column }
 import ./panel { Panel }
 
 // How alike two items are, from 0 for nothing in common to 100 for indistinguishable. Whole numbers
@@ -17,24 +18,6 @@ pub type Id = Size
 // Something that a learner can see without knowing the answer, such as an item's length. Two items
 // share the trait if `value_of` gives them the same text.
 pub data Trait { name: Text, value_of: fn(Str) -> Text }
-
-// A trait's value for each of a bank's items.
-internal data Column {
-  name: Text,
-  values: List<Text>,
-  // The same values, as numbers below `kind_count`, which are quicker to count.
-  kinds: List<Size>,
-  kind_count: Size,
-}
-
-internal fn Column.is_shared(self, a: Id, b: Id) -> Bool { @values[a] == @values[b] }
-
-// How many of these items are of each kind.
-internal fn Column.count_kinds(self, items: [Id]) -> List<Size> {
-  var counts = List.filled(@kind_count, Size(0))
-  for item in items { counts[@kinds[item]] += 1 }
-  counts
-}
 
 // A mistake in what the caller passed.
 pub type Problem =
@@ -93,8 +76,11 @@ pub fn Bank.new(
 
   claim if succeeds {
     every at, declared in traits {
-      result.traits[at].name == declared.name and every id, item in result.items {
-        result.traits[at].values[id] == declared.value_of(item)
+      result.traits[at].name == declared.name and every a, item in result.items {
+        every b, other in result.items {
+          result.traits[at].has_same_value(a, b)
+            == (declared.value_of(item) == declared.value_of(other))
+        }
       }
     }
   }
@@ -124,15 +110,8 @@ pub fn Bank.new(
 
   ids = index_items(items)
   meanings = group_meanings(ids, items.size, equivalents)
-  columns = traits.map(declared => tabulate(declared, items))
+  columns = traits.map(declared => Column(declared, items))
   Bank { items, ids, similarity_of: similarity, meanings, traits: columns }
-}
-
-fn tabulate(declared: Trait, items: [Text]) -> Column {
-  values = items.map(item => declared.value_of(item))
-  var numbers = Map<Text, Size>()
-  kinds = values.map(value => numbers.get_or_insert(value, numbers.size))
-  Column { name: declared.name, values, kinds, kind_count: numbers.size }
 }
 
 fn index_items(items: [Text]) -> Map<Text, Id> {

@@ -1,7 +1,8 @@
 // Prefers decoys that share their values of the traits with other choices. The answer always does,
 // so a guesser can rule out any decoy that's alone with one. order.stet says where this comes in.
 
-import ./bank { Column, Id }
+import ./bank { Id }
+import ./column { Column }
 import ./draft { Draft }
 import ./rules { Rules }
 
@@ -65,7 +66,7 @@ type Outlook {
 fn Outlook.new(column: Column, choices: [Id], open: [Id]) -> Outlook {
   chosen = column.count_kinds(choices)
   available = column.count_kinds(open)
-  kinds = Set.of(choices.map(choice => column.kinds[choice])).keys()
+  kinds = Set.of(choices.map(choice => column.kind_of(choice))).keys()
   Outlook {
     column,
     waiting: kinds.count(kind => chosen[kind] == 1 and available[kind] > 0),
@@ -79,7 +80,7 @@ fn Outlook.new(column: Column, choices: [Id], open: [Id]) -> Outlook {
 // they could. Without looking ahead, every decoy would have the answer's value. This leaves out any
 // choice that no item could pair with.
 fn Outlook.count_alone(self, item: Id, later: Int) -> Int {
-  kind = @column.kinds[item]
+  kind = @column.kind_of(item)
   (stranded, waiting, partners) = match @chosen[kind] {
     // Nothing else has its value, so it's alone for good.
     0 if @open[kind] == 1 => (1, @waiting, @partners)

@@ -61,7 +61,7 @@ internal spec fn has_true_facts(
     :giveaway(name) => any column in bank.traits {
       column.name == name and every item in 0..bank.items.size {
         not could_be_decoy(bank, question, low, answer, item)
-          or column.values.get(item) != column.values.get(answer)
+          or not column.has_same_value(item, answer)
       }
     }
     :out_of_steps(steps, _) => steps == question.max_steps
@@ -168,7 +168,7 @@ internal spec fn gives_true_reasons(bank: Bank, question: Question, panel: Panel
 }
 
 internal spec fn is_true_reason(bank: Bank, answer: Int, decoy: Int, reason: Reason) -> Bool {
-  shared = bank.traits.filter(column => column.values.get(decoy) == column.values.get(answer))
+  shared = bank.traits.filter(column => column.has_same_value(decoy, answer))
   are_items(bank, answer, decoy)
     and known_similarity(bank, answer, decoy) == reason.similarity
     and known_resemblance(bank, answer, decoy) == reason.resemblance
@@ -208,7 +208,7 @@ internal spec fn all_differ(bank: Bank, decoys: [Int]) -> Bool {
 
 spec fn hides_traits(bank: Bank, answer: Int, decoys: [Int]) -> Bool {
   every column in bank.traits {
-    any decoy in decoys { column.values.get(decoy) == column.values.get(answer) }
+    any decoy in decoys { column.has_same_value(decoy, answer) }
   }
 }
 
@@ -270,9 +270,7 @@ internal spec fn spreads_traits(bank: Bank, answer: Int, decoys: [Int]) -> Bool 
 }
 
 internal spec fn overlap(bank: Bank, choice: Int, choices: [Int]) -> Int {
-  choices.sum(
-    other => bank.traits.count(column => column.values.get(choice) == column.values.get(other))
-  )
+  choices.sum(other => bank.traits.count(column => column.has_same_value(choice, other)))
 }
 
 spec fn are_items(bank: Bank, a: Int, b: Int) -> Bool {

@@ -1,6 +1,7 @@
 // What a caller asks for, and whether some decoys are a fair reply.
 
-import ./bank { Bank, Column, Id, Percent }
+import ./bank { Bank, Id, Percent }
+import ./column { Column }
 import ./obstacle { Imbalance, Obstacle }
 import ./promises
 

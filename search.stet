@@ -187,7 +187,7 @@ fn Search.next_choices(self, chosen: [Id], open: [Id], missing: Int) -> List<Id>
 
     // The last decoy has to match every trait that's left.
     pool = if missing == 1 { choices[..] } else { open }
-    matching = pool.filter(item => column.kinds[item] == column.kinds[@rules.answer])
+    matching = pool.filter(item => column.is_shared(@rules.answer, item))
     if matching.size < choices.size { choices = matching }
   }
 
