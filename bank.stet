@@ -68,6 +68,9 @@ pub fn Bank.new(
     result.items == old items and result.traits.size == traits.size
   }
 
+  // Every other claim about similarity goes by `Bank.similarity`, and only this ties that to the
+  // caller's function. The prover calls it "empty", but it's refused if the bank keeps another
+  // function, or passes the two items in the wrong order.
   claim if succeeds {
     every a, answer in result.items {
       every b, other in result.items { result.similarity(a, b) == similarity(answer, other) }

@@ -30,8 +30,6 @@ internal fn Bank.resemblance(self, answer: Id, decoy: Id) -> Percent {
   spec start = @similarity(answer, decoy)
 
   claim result == start + (100 - start) * tally.picked / (3 + tally.picked + tally.passed)
-  claim result >= @similarity(answer, decoy)
-  claim if @counts(answer, decoy).picked == 0 { result == @similarity(answer, decoy) }
 
   @counts(answer, decoy).resemblance(@similarity(answer, decoy))
 }

@@ -9,6 +9,11 @@ import ./promises
 // similarity is at most `high`. So confusions can bring an item into a band, and never push it out.
 pub data Band { low: Percent, high: Percent } where low <= high
 
+// In an eased band, a search for swaps gets `max_steps` over this divisor. It still gets the
+// minimum, if the question has that many.
+const eased_swap_divisor = 50
+const min_eased_swap_steps = 1_000
+
 pub type DecoyCount = Size where it >= 1
 
 pub data Question {
@@ -74,7 +79,11 @@ internal fn Rules.max_swap_steps(self) -> Size {
   claim result <= @question.max_steps
 
   all = @question.max_steps
-  if @is_eased() { max(all / 50, min(all, 1_000)) } else { all }
+  if @is_eased() {
+    max(all / eased_swap_divisor, min(all, min_eased_swap_steps))
+  } else {
+    all
+  }
 }
 
 internal spec fn Rules.is_for(self, bank: Bank, question: Question) -> Bool {

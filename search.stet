@@ -43,6 +43,7 @@ internal type Finding = found(List<Id>) | stopped(Obstacle)
 
 // Runs `find_decoys` with all of the question's steps.
 internal fn among(rules: Rules, candidates: [Id], plan: Plan, edit memo: Memo) -> Finding {
+  proved require not rules.lacks_named(candidates)
   claim if result is :stopped(obstacle) and rules.has_possible_decoys(candidates) {
     rules.has_true_facts(obstacle)
   }
@@ -65,7 +66,7 @@ internal fn find_decoys(
   edit steps: Steps,
   edit memo: Memo,
 ) -> List<Id> fails Obstacle {
-  require not rules.lacks_named(candidates)
+  proved require not rules.lacks_named(candidates)
 
   if shortage(rules, candidates) is some(obstacle) { fail obstacle }
 
