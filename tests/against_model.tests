@@ -1,81 +1,9 @@
-import decoys {
-  Band, Decoy, Imbalance, Obstacle, Outcome, Panel, Question, ReuseLimits, Unfilled, build_batch,
-  build_panel,
-}
+import decoys { Band, Decoy, Outcome, Question, ReuseLimits, Unfilled, build_batch, build_panel }
 import random
+import ./checks {
+  can_fill, check_giving_up, check_obstacle, check_panel, few_steps, is_one_swap_away, kind_of,
+}
 import ./model { World, name_a_decoy, name_some_decoys, number, random_question, random_world }
-
-pub fn check_panel(world: World, question: Question, panel: Panel) {
-  answer = number(question.answer)
-  decoys = panel.decoys.map(decoy => number(decoy.item))
-  expect world.fair_decoys(question).has(decoys.sorted())
-  expect panel.answer == question.answer
-  expect panel.choices.map(choice => number(choice)).sorted() == (decoys + [answer]).sorted()
-  for decoy in panel.decoys {
-    item = number(decoy.item)
-    expect "{decoy.reason}".starts_with("asked for by name; ") == (question.includes == decoy.item)
-    expect decoy.reason.similarity == world.similarities[answer][item]
-    expect decoy.reason.resemblance == world.resemblance(answer, item)
-    expect decoy.reason.times_picked == world.confusions.count(pair => pair == (answer, item))
-    expect decoy.reason.times_passed == world.passes.count(pair => pair == (answer, item))
-
-    var shared = List<Text>()
-    for at, values in world.traits {
-      if values[item] == values[answer] { shared.push("{at}") }
-    }
-
-    expect decoy.reason.shared_traits == shared
-  }
-}
-
-// Whether a decoy in any of these panels has the answer's value of this trait.
-fn can_match(panels: [List<Int>], values: [Int]) -> Bool {
-  panels.any(choices => choices[1..].any(decoy => values[decoy] == values[choices[0]]))
-}
-
-// The obstacle has to be true, and the rules before it mustn't be what stopped the panel.
-pub fn check_obstacle(world: World, question: Question, obstacle: Obstacle) {
-  in_band = world.in_band(question)
-  distinct = world.distinct_panels(question)
-  masked = distinct.filter(choices => not world.has_giveaway(choices))
-  expect world.fair_decoys(question).is_empty()
-  expect (obstacle is :named_equivalent(_))
-    == (question.includes is some(named)
-      and world.are_equivalent(number(named), number(question.answer)))
-
-  match obstacle {
-    :named_equivalent(item) => expect question.includes == item
-    :too_few_in_band(found, needed) => expect found == in_band.size < needed == question.decoy_count
-    :too_many_equivalents(most, needed) => {
-      expect needed == question.decoy_count and most < needed <= in_band.size
-      expect world.distinct_panels(Question { ..question, decoy_count: most + 1 }).is_empty()
-      expect most == 0
-        or not world.distinct_panels(Question { ..question, decoy_count: most }).is_empty()
-    }
-    :giveaway(name) => {
-      expect not distinct.is_empty()
-      expect not can_match(distinct, world.traits[number(name)])
-    }
-    :conflicting_traits => {
-      expect masked.is_empty() and not distinct.is_empty()
-      expect world.traits.all(values => can_match(distinct, values))
-    }
-    :unbalanced(imbalance) => expect world.nearest_misses(question, masked).has(imbalance)
-    :reuse_limit(_, _) => panic("one panel has no limits")
-    :out_of_steps(_, _) => panic("a world this small is searched in full")
-  }
-}
-
-pub table kind_of(obstacle: Obstacle) -> Str {
-  :named_equivalent(_)        => "named"
-  :too_few_in_band(_, _)      => "band"
-  :too_many_equivalents(_, _) => "equivalents"
-  :giveaway(_)                => "giveaway"
-  :conflicting_traits         => "conflict"
-  :unbalanced(imbalance)      => imbalance.name
-  :reuse_limit(_, _)          => "reuse"
-  :out_of_steps(_, _)         => "steps"
-}
 
 // Returns how the question ended.
 fn check_world(seed: Int, is_naming: Bool = false) -> Text {
@@ -162,26 +90,6 @@ test "without a cap, no history rules out a new bank's panel, and no confusions 
 
   expect compared >= 500
 }
-
-// Whether all these questions can have a panel at once, if each item has this much room.
-pub fn can_fill(world: World, questions: [Question], room: [Int]) -> Bool {
-  question = questions.first() else return true
-  world.fair_decoys(question).any(decoys => {
-    left = List.filled_by(room.size, item => room[item] - decoys.count(decoy => decoy == item))
-    left.all(count => count >= 0) and can_fill(world, questions[1..], left)
-  })
-}
-
-// Only a question with few steps may give up, and the miss that it names has to be a real one.
-pub fn check_giving_up(world: World, question: Question, steps: Size, nearest_miss: Imbalance?) {
-  expect steps == question.max_steps and steps < few_steps
-  imbalance = nearest_miss else return
-  expect world.distinct_panels(question).any(choices => {
-    not world.has_giveaway(choices) and world.is_tilted(question, choices, imbalance)
-  })
-}
-
-pub const few_steps = 12
 
 // In a plain world only the bands and the limits matter, and there the limits are never blamed for
 // a question that could have been filled. In a hurried one, each question has only a few steps.
@@ -307,36 +215,6 @@ test "room in items that no question can use makes no difference to a batch" {
     expect build_batch(bank, questions, seed, ReuseLimits { each_item: 1 })
       == build_batch(bank, questions, seed, banning)
   }
-}
-
-// Whether the last question would have a panel if one earlier panel changed one decoy.
-pub fn is_one_swap_away(
-  world: World,
-  questions: [Question],
-  outcomes: [Outcome],
-  limit: Size,
-) -> Bool {
-  panels = outcomes.map(outcome => match outcome {
-    :filled(panel) => panel.decoys.map(decoy => number(decoy.item))
-    :unfilled(_) => List<Int>()
-  })
-
-  room = List.filled_by(world.size, item => limit - panels.count(decoys => decoys.has(item)))
-  for at, held in panels {
-    if held.is_empty() { continue }
-
-    for decoys in world.fair_decoys(questions[at]) {
-      if decoys.count(decoy => not held.has(decoy)) > 1 { continue }
-
-      left =
-        List.filled_by(world.size, item => room[item] + Int(held.has(item)) - Int(decoys.has(item)))
-      if left.all(count => count >= 0) and can_fill(world, questions.last_items(1), left) {
-        return true
-      }
-    }
-  }
-
-  false
 }
 
 test "whatever the rules, the limits aren't blamed for a question that one swap would fill" {

@@ -1,49 +1,12 @@
-import decoys { Obstacle, Outcome, Percent, Question, ReuseLimits, build_batch }
+import decoys { Outcome, Question, ReuseLimits, build_batch }
 import random
-import ./against_model {
-  can_fill, check_giving_up, check_obstacle, check_panel, few_steps, is_one_swap_away, kind_of,
+import ./checks {
+  as_reported, can_fill, check_band, check_giving_up, check_obstacle, few_steps, is_eased_panel,
+  is_one_swap_away, kind_of, scores, stop_of,
 }
 import ./model {
   World, allowed_lows, by_hand, name_a_decoy, name_some_decoys, number, random_hard_question,
   random_world,
-}
-
-// The question in the band that its outcome reports.
-fn as_reported(question: Question, outcome: Outcome) -> Question {
-  low = match outcome {
-    :filled(panel) => panel.easing?.used_low
-    :unfilled(unfilled) => unfilled.eased_to
-  }
-
-  by_hand(question, low else question.band.low)
-}
-
-// The obstacle that an outcome gives, and the question that it has to be true of.
-fn stop_of(question: Question, outcome: Outcome) -> (Question, Obstacle)? {
-  match outcome {
-    :filled(panel) => {
-      easing = try panel.easing
-      (by_hand(question, easing.used_low + 1), easing.obstacle)
-    }
-    :unfilled(unfilled) => (as_reported(question, outcome), unfilled.obstacle)
-  }
-}
-
-fn is_eased_panel(outcome: Outcome) -> Bool {
-  outcome is :filled(panel) and panel.easing is not none
-}
-
-// A panel is fair at a `low` that its question allows, and a refusal is at the lowest.
-fn check_band(world: World, question: Question, outcome: Outcome) {
-  lows = allowed_lows(question)
-  match outcome {
-    :filled(panel) => {
-      check_panel(world, as_reported(question, outcome), panel)
-      easing = panel.easing else return
-      expect easing.asked_low == lows[0] and lows[1..].has(easing.used_low)
-    }
-    :unfilled(unfilled) => expect unfilled.eased_to == lows[1..].last()
-  }
 }
 
 // Returns the kind of obstacle that the question was eased past, if it was.
@@ -98,10 +61,6 @@ test "where only the band matters, an eased panel has the closest items, then th
   }
 
   expect compared >= 200
-}
-
-pub fn scores(world: World, answer: Int, items: [Int]) -> List<(Int, Int)> {
-  items.map(item => (world.resemblance(answer, item), world.pick_rate(answer, item))).sorted()
 }
 
 // In a plain world only the bands and the limits matter. In a hurried one, steps are few.

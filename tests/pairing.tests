@@ -2,7 +2,7 @@
 
 import decoys { Bank, Outcome, Panel, Question, ReuseLimits, Trait, build_batch, build_panel }
 import random
-import ./easing_against_model { scores }
+import ./checks { scores }
 import ./helpers {
   all_alike, ask, ask_plainly, bank_of, decoys_in, flat_bank, lettered, letters, said,
   said_with_limit,

@@ -3,7 +3,7 @@
 import decoys { Obstacle, Outcome, ReuseLimits, build_batch }
 import json
 import random
-import ./against_model { kind_of }
+import ./checks { kind_of }
 import ./model { World, name_some_decoys, random_hard_question, random_question, random_world }
 
 fn written(outcome: Outcome) -> Text {
