@@ -1,8 +1,6 @@
 import decoys { Band, Decoy, Outcome, Question, ReuseLimits, Unfilled, build_batch, build_panel }
 import random
-import ./checks {
-  can_fill, check_giving_up, check_obstacle, check_panel, few_steps, is_one_swap_away, kind_of,
-}
+import ./checks { check_batch, check_obstacle, check_panel, few_steps, is_one_swap_away, kind_of }
 import ./model { World, name_a_decoy, name_some_decoys, number, random_question, random_world }
 
 // Returns how the question ended.
@@ -24,13 +22,13 @@ test "a panel is filled exactly when a fair one exists, or else its obstacle is 
   _ = check_world(seed, is_naming: each(false, true))
 }
 
-test "the same holds in 3,000 fixed worlds, which end in every way" {
+test "panels and obstacles match the model in 3,000 fixed worlds, which end in every way" {
   var endings = Set<Text>()
   for seed in 0..3_000 { endings.add(check_world(seed)) }
   expect endings.size == 8
 }
 
-test "the same holds in 5,000 fixed worlds whose questions name a decoy" {
+test "panels and obstacles match the model in 5,000 fixed worlds whose questions name a decoy" {
   var endings = Set<Text>()
   for seed in 0..5_000 { endings.add(check_world(seed, is_naming: true)) }
   expect endings.size == 9
@@ -91,76 +89,27 @@ test "without a cap, no history rules out a new bank's panel, and no confusions 
   expect compared >= 500
 }
 
-// In a plain world only the bands and the limits matter, and there the limits are never blamed for
-// a question that could have been filled. In a hurried one, each question has only a few steps.
-fn check_batch(seed: Int, is_plain: Bool, is_hurried: Bool, is_naming: Bool) {
-  var rng = random.new(seed)
-  var world = random_world(edit rng, 7)
-  var questions = List.filled_by(rng.below(6), _ => random_question(edit rng, world, 3))
-  if is_plain {
-    world = World { ..world, equivalents: [], traits: [] }
-    for edit question in questions { question.margin = 100 }
-  }
-
-  limits = List.filled_by(world.size, _ => Size([0, 1, 1, 1, 2][rng.below(5)]))
-  by_item = Map.of_pairs(List.filled_by(world.size, item => ("{item}", limits[item])))
-  if is_hurried {
-    for edit question in questions { question.max_steps = rng.below(few_steps) }
-  }
-
-  if is_naming { name_some_decoys(edit rng, world, edit questions) }
-
-  outcomes = build_batch(world.bank(), questions, seed, ReuseLimits { by_item })
-  expect outcomes.size == questions.size
-
-  var room = limits.map(limit => Int(limit))
-  for at, outcome in outcomes {
-    :filled(panel) = outcome else continue
-    check_panel(world, questions[at], panel)
-    for decoy in panel.decoys { room[number(decoy.item)] -= 1 }
-  }
-
-  expect room.all(count => count >= 0)
-
-  var filled = List<Question>()
-  for at, question in questions {
-    :unfilled(unfilled) = outcomes[at] else {
-      filled.push(question)
-      continue
-    }
-
-    expect unfilled.answer == question.answer
-    if unfilled.obstacle is :reuse_limit(items, more) {
-      expect more == 0
-      panels = world.fair_decoys(question)
-      expect items.all(item => room[number(item)] == 0) and not panels.is_empty()
-      expect panels.all(decoys => decoys.any(decoy => items.has("{decoy}")))
-      if is_plain {
-        expect not can_fill(world, filled + [question], limits.map(n => Int(n)))
-      }
-    } else if unfilled.obstacle is :out_of_steps(steps, nearest_miss) {
-      check_giving_up(world, question, steps, nearest_miss)
-    } else {
-      check_obstacle(world, question, unfilled.obstacle)
-    }
-  }
-}
-
 test "a batch is fair, keeps its limits and reports true obstacles" (seed: Int, is_plain: Bool) {
-  check_batch(seed, is_plain, is_hurried: each(false, true), is_naming: each(false, true))
+  check_batch(
+    seed,
+    may_ease: false,
+    is_plain,
+    is_hurried: each(false, true),
+    is_naming: each(false, true),
+  )
 }
 
-test "the same holds in 4,000 fixed batches" {
+test "4,000 fixed batches are fair, keep their limits and report true obstacles" {
   is_naming = each(false, true)
   for seed in 0..4_000 {
-    check_batch(seed, seed % 2 == 0, is_hurried: false, is_naming)
+    check_batch(seed, may_ease: false, is_plain: seed % 2 == 0, is_hurried: false, is_naming)
   }
 }
 
-test "the same holds in 4,000 fixed batches whose searches have few steps" {
+test "4,000 fixed batches with few steps are fair, keep their limits and report true obstacles" {
   is_naming = each(false, true)
   for seed in 0..4_000 {
-    check_batch(seed, seed % 2 == 0, is_hurried: true, is_naming)
+    check_batch(seed, may_ease: false, is_plain: seed % 2 == 0, is_hurried: true, is_naming)
   }
 }
 

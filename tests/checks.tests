@@ -1,7 +1,11 @@
 // Judges the package's panels and obstacles by the model, for the tests in other files.
 
-import decoys { Imbalance, Obstacle, Outcome, Panel, Question }
-import ./model { World, allowed_lows, by_hand, number }
+import decoys { Imbalance, Obstacle, Outcome, Panel, Question, ReuseLimits, build_batch }
+import random
+import ./model {
+  World, allowed_lows, by_hand, name_some_decoys, number, random_hard_question, random_question,
+  random_world,
+}
 
 pub fn check_panel(world: World, question: Question, panel: Panel) {
   answer = number(question.answer)
@@ -109,12 +113,13 @@ pub fn check_band(world: World, question: Question, outcome: Outcome) {
       easing = panel.easing else return
       expect easing.asked_low == lows[0] and lows[1..].has(easing.used_low)
     }
-    :unfilled(unfilled) => expect unfilled.eased_to == lows[1..].last()
+    :unfilled(unfilled) =>
+      expect unfilled.answer == question.answer and unfilled.eased_to == lows[1..].last()
   }
 }
 
 // Whether all these questions can have a panel at once, if each item has this much room.
-pub fn can_fill(world: World, questions: [Question], room: [Int]) -> Bool {
+fn can_fill(world: World, questions: [Question], room: [Int]) -> Bool {
   question = questions.first() else return true
   world.fair_decoys(question).any(decoys => {
     left = List.filled_by(room.size, item => room[item] - decoys.count(decoy => decoy == item))
@@ -123,7 +128,7 @@ pub fn can_fill(world: World, questions: [Question], room: [Int]) -> Bool {
 }
 
 // Only a question with few steps may give up, and the miss that it names has to be a real one.
-pub fn check_giving_up(world: World, question: Question, steps: Size, nearest_miss: Imbalance?) {
+fn check_giving_up(world: World, question: Question, steps: Size, nearest_miss: Imbalance?) {
   expect steps == question.max_steps and steps < few_steps
   imbalance = nearest_miss else return
   expect world.distinct_panels(question).any(choices => {
@@ -132,6 +137,82 @@ pub fn check_giving_up(world: World, question: Question, steps: Size, nearest_mi
 }
 
 pub const few_steps = 12
+
+// Draws a batch with tight limits, builds it, and judges every outcome. In a plain world only the
+// bands and the limits matter, and there the limits are never blamed for a question that could have
+// been filled. In a hurried one, each question has only a few steps.
+pub fn check_batch(seed: Int, may_ease: Bool, is_plain: Bool, is_hurried: Bool, is_naming: Bool) {
+  var rng = random.new(seed)
+  var world = random_world(edit rng, 7)
+  if is_plain { world = World { ..world, equivalents: [], traits: [] } }
+
+  var questions = List.filled_by(rng.below(6), _ => if may_ease {
+    random_hard_question(edit rng, world, 2)
+  } else {
+    random_question(edit rng, world, 3)
+  })
+
+  for edit question in questions {
+    if is_plain { question.margin = 100 }
+    if is_hurried { question.max_steps = rng.below(few_steps) }
+  }
+
+  limits = List.filled_by(world.size, _ => [0, 1, 1, 1, 2][rng.below(5)])
+  by_item = Map.of_pairs(List.filled_by(world.size, item => ("{item}", Size(limits[item]))))
+  if is_naming { name_some_decoys(edit rng, world, edit questions) }
+
+  outcomes = build_batch(world.bank(), questions, seed, ReuseLimits { by_item })
+  expect outcomes.size == questions.size
+
+  var room = copy limits
+  for at, outcome in outcomes {
+    check_band(world, questions[at], outcome)
+    :filled(panel) = outcome else continue
+    for decoy in panel.decoys { room[number(decoy.item)] -= 1 }
+  }
+
+  expect room.all(count => count >= 0)
+
+  for at, outcome in outcomes {
+    (stopped, obstacle) = stop_of(questions[at], outcome) else continue
+    match obstacle {
+      :reuse_limit(items, more) => {
+        panels = world.fair_decoys(stopped)
+        expect more == 0 and items.all(item => room[number(item)] == 0) and not panels.is_empty()
+        expect panels.all(decoys => decoys.any(decoy => items.has("{decoy}")))
+        if is_plain {
+          rivals =
+            filled_before(questions, outcomes, at, is_easing: stopped.band != questions[at].band)
+          expect not can_fill(world, rivals + [stopped], limits)
+        }
+      }
+      :out_of_steps(steps, nearest_miss) => check_giving_up(world, stopped, steps, nearest_miss)
+      else => check_obstacle(world, stopped, obstacle)
+    }
+  }
+}
+
+// The questions that had panels when question `at` was tried, each in the band that it was filled
+// in. Every question has its turn in its own band before any is eased.
+fn filled_before(
+  questions: [Question],
+  outcomes: [Outcome],
+  at: Size,
+  is_easing: Bool,
+) -> List<Question> {
+  var filled = List<Question>()
+  for other, outcome in outcomes {
+    is_earlier = if is_eased_panel(outcome) {
+      is_easing and other < at
+    } else {
+      is_easing or other < at
+    }
+
+    if outcome is :filled(_) and is_earlier { filled.push(as_reported(questions[other], outcome)) }
+  }
+
+  filled
+}
 
 // Whether the last question would have a panel if one earlier panel changed one decoy.
 pub fn is_one_swap_away(

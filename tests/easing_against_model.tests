@@ -1,8 +1,8 @@
 import decoys { Outcome, Question, ReuseLimits, build_batch }
 import random
 import ./checks {
-  as_reported, can_fill, check_band, check_giving_up, check_obstacle, few_steps, is_eased_panel,
-  is_one_swap_away, kind_of, scores, stop_of,
+  as_reported, check_band, check_batch, check_obstacle, is_eased_panel, is_one_swap_away, kind_of,
+  scores, stop_of,
 }
 import ./model {
   World, allowed_lows, by_hand, name_a_decoy, name_some_decoys, number, random_hard_question,
@@ -35,7 +35,7 @@ test "a lone question is filled at the highest low that has a fair panel" (seed:
   _ = check_lone_question(seed, is_naming: each(false, true))
 }
 
-test "the same holds in 3,000 fixed worlds, which ease past every kind of obstacle" {
+test "a lone question eases no further than it must in 3,000 fixed worlds, past every obstacle" {
   is_naming = each(false, true)
   var kinds = Set<Text>()
   for seed in 0..3_000 {
@@ -63,63 +63,25 @@ test "where only the band matters, an eased panel has the closest items, then th
   expect compared >= 200
 }
 
-// In a plain world only the bands and the limits matter. In a hurried one, steps are few.
-fn check_batch(seed: Int, is_plain: Bool, is_hurried: Bool, is_naming: Bool) {
-  var rng = random.new(seed)
-  var world = random_world(edit rng, 7)
-  if is_plain { world = World { ..world, equivalents: [], traits: [] } }
-
-  var questions = List.filled_by(rng.below(6), _ => random_hard_question(edit rng, world, 2))
-  for edit question in questions {
-    if is_plain { question.margin = 100 }
-    if is_hurried { question.max_steps = rng.below(few_steps) }
-  }
-
-  limits = List.filled_by(world.size, _ => [0, 1, 1, 1, 2][rng.below(5)])
-  by_item = Map.of_pairs(List.filled_by(world.size, item => ("{item}", Size(limits[item]))))
-  if is_naming { name_some_decoys(edit rng, world, edit questions) }
-
-  outcomes = build_batch(world.bank(), questions, seed, ReuseLimits { by_item })
-  expect outcomes.size == questions.size
-
-  var room = copy limits, filled = List<Question>()
-  for at, outcome in outcomes {
-    check_band(world, questions[at], outcome)
-    :filled(panel) = outcome else continue
-    for decoy in panel.decoys { room[number(decoy.item)] -= 1 }
-    if panel.easing is none { filled.push(questions[at]) }
-  }
-
-  expect room.all(count => count >= 0)
-
-  for at, outcome in outcomes {
-    (stopped, obstacle) = stop_of(questions[at], outcome) else continue
-    match obstacle {
-      :reuse_limit(items, more) => {
-        panels = world.fair_decoys(stopped)
-        expect more == 0 and items.all(item => room[number(item)] == 0) and not panels.is_empty()
-        expect panels.all(decoys => decoys.any(decoy => items.has("{decoy}")))
-        if is_plain { expect not can_fill(world, filled + [stopped], limits) }
-      }
-      :out_of_steps(steps, nearest_miss) => check_giving_up(world, stopped, steps, nearest_miss)
-      else => check_obstacle(world, stopped, obstacle)
-    }
-
-    if is_eased_panel(outcome) { filled.push(as_reported(questions[at], outcome)) }
-  }
-}
-
 test "an eased batch is fair, keeps its limits and gives true obstacles" (
   seed: Int,
   is_plain: Bool,
 ) {
-  check_batch(seed, is_plain, is_hurried: each(false, true), is_naming: each(false, true))
+  check_batch(
+    seed,
+    may_ease: true,
+    is_plain,
+    is_hurried: each(false, true),
+    is_naming: each(false, true),
+  )
 }
 
-test "the same holds in 4,000 fixed batches" {
+test "4,000 fixed eased batches are fair, keep their limits and give true obstacles" {
   is_hurried = each(false, true)
   is_naming = each(false, true)
-  for seed in 0..4_000 { check_batch(seed, seed % 2 == 0, is_hurried, is_naming) }
+  for seed in 0..4_000 {
+    check_batch(seed, may_ease: true, is_plain: seed % 2 == 0, is_hurried, is_naming)
+  }
 }
 
 // This is too large for the model's `can_fill`, and so tight that swaps are common.
