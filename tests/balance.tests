@@ -1,9 +1,9 @@
 import decoys { Band, Imbalance, Percent, Question, Unfilled, build_batch, build_panel }
 import decoys/words
-import ./helpers { all_alike, ask, bank_of, by_number, decoys_in, letters }
+import ./helpers { all_alike, ask_any_balance, bank_of, by_number, decoys_in, letters }
 
 fn within(margin: Percent, answer: Str, decoy_count: Size) -> Question {
-  Question { ..ask(answer, decoy_count), margin }
+  Question { ..ask_any_balance(answer, decoy_count), margin }
 }
 
 test "decoys that are each one edit from the answer point to it" {
@@ -82,14 +82,14 @@ test "a search that runs out of steps says what was wrong so far" {
 }
 
 test "decoys that each have a different part of the answer point to it" {
-  question = Question { ..ask("aa", 3), balances_traits: true }
+  question = Question { ..ask_any_balance("aa", 3), balances_traits: true }
   pointing = bank_of("aa ab ba cc", all_alike, traits: letters(2))
   expect build_panel(pointing, question, 0) fails Unfilled {
     obstacle: :unbalanced(:converging_traits),
     ..,
   }
 
-  expect decoys_in(build_panel(pointing, ask("aa", 3), 0)) == "ab ba cc"
+  expect decoys_in(build_panel(pointing, ask_any_balance("aa", 3), 0)) == "ab ba cc"
 
   square = bank_of("aa ab ba cc bb", all_alike, traits: letters(2))
   expect decoys_in(build_panel(square, question, each(0..20))) == "ab ba bb"

@@ -3,7 +3,9 @@ import decoys {
   build_panel,
 }
 import json
-import ./helpers { ask, bank_of, by_number, decoys_in, lettered, letters, said, said_with_limit }
+import ./helpers {
+  ask_any_balance, bank_of, by_number, decoys_in, lettered, letters, said, said_with_limit,
+}
 
 fn may_ease(answer: Str, decoy_count: Size, low: Percent, high: Percent = 100) -> Question {
   Question { answer, band: Band { low, high }, decoy_count, eases_to: 50 }
@@ -166,7 +168,10 @@ fn after_long_swap(step_count: Size, low: Percent, max_steps: Size) -> Text {
   unfit = List.filled_by(step_count - 1, n => "b{n}")
   var bank = bank_of("a1 a2 a3 a4 {unfit.join(" ")}", contested, traits: letters(1))
   bank.learn((unfit + ["a2"]).map(decoy => Tally { answer: "a1", decoy, picked: 1 }))
-  questions = [ask("a1", 1), Question { ..ask("a4", 1, low), eases_to: 80, max_steps }]
+  questions = [
+    ask_any_balance("a1", 1),
+    Question { ..ask_any_balance("a4", 1, low), eases_to: 80, max_steps },
+  ]
   said_with_limit(bank, questions, 0)[1]
 }
 
@@ -189,7 +194,11 @@ test "swaps get all the steps in a question's own band, and a share in an eased 
 test "a question isn't tried in its own band again, though a later swap would let it be filled" {
   // While the first panel has "b60", it can't take "a52", and so it can't give up "a40".
   bank = bank_of("a30 a40 a50 c51 a52 b60 b70", by_number, ["a52 b60"], letters(1))
-  questions = [ask("a50", 2, 90), Question { ..ask("a30", 1, 90), eases_to: 50 }, ask("b70", 1, 90)]
+  questions = [
+    ask_any_balance("a50", 2, 90),
+    Question { ..ask_any_balance("a30", 1, 90), eases_to: 50 },
+    ask_any_balance("b70", 1, 90),
+  ]
   var seen = Set<Text>()
   for seed in 0..100 { seen.add(said_with_limit(bank, questions, seed)[1]) }
   expect seen == Set.of([

@@ -1,9 +1,9 @@
-import decoys { Band, Bank, Panel, Percent, Question, ReuseLimits, Trait, build_batch }
+import decoys { Band, Bank, Outcome, Panel, Percent, Question, ReuseLimits, Trait, build_batch }
 
 // Items whose names end in a number are as alike as their numbers are close.
-pub fn by_number(a: Str, b: Str) -> Percent { max(100 - (number(a) - number(b)).abs(), 0) }
+pub fn by_number(a: Str, b: Str) -> Percent { max(100 - (number_in(a) - number_in(b)).abs(), 0) }
 
-fn number(item: Str) -> Int {
+fn number_in(item: Str) -> Int {
   item.trim_chars(ascii_set_where(c => not c.is_digit())).to_int() else panic("it has a number")
 }
 
@@ -21,14 +21,24 @@ pub fn bank_of(
 fn split(items: Str) -> List<Text> { items.words().map(item => "{item}") }
 
 // A question that any balance satisfies, so that a test can look at one rule at a time.
-pub fn ask(answer: Str, decoy_count: Size, low: Percent = 0, high: Percent = 100) -> Question {
+pub fn ask_any_balance(
+  answer: Str,
+  decoy_count: Size,
+  low: Percent = 0,
+  high: Percent = 100,
+) -> Question {
   Question { answer, band: Band { low, high }, decoy_count, margin: 100, balances_traits: false }
+}
+
+// A question with the widest band, and the defaults for all else.
+pub fn ask_default_balance(answer: Str, decoy_count: Size = 3) -> Question {
+  Question { answer, band: Band { low: 0, high: 100 }, decoy_count }
 }
 
 // A panel's decoys, sorted and joined by spaces.
 pub fn decoys_in(panel: Panel) -> Text { panel.decoys.map(decoy => decoy.item).sorted().join(" ") }
 
-// A panel's decoys and any easing, or why there's no panel.
+// What `summarize` says of a lone question.
 pub fn said(bank: Bank, question: Question, seed: Int) -> Text {
   said_with_limit(bank, [question], seed, none)[0]
 }
@@ -39,7 +49,12 @@ pub fn said_with_limit(
   seed: Int,
   each_item: Size? = 1,
 ) -> List<Text> {
-  build_batch(bank, questions, seed, ReuseLimits { each_item }).map(outcome => match outcome {
+  summarize(build_batch(bank, questions, seed, ReuseLimits { each_item }))
+}
+
+// Each panel's decoys and any easing, or why there's no panel.
+pub fn summarize(outcomes: [Outcome]) -> List<Text> {
+  outcomes.map(outcome => match outcome {
     :filled(panel) if panel.easing is some(easing) => "{decoys_in(panel)}, {easing}"
     :filled(panel) => decoys_in(panel)
     :unfilled(unfilled) => "{unfilled}"
@@ -53,18 +68,11 @@ pub fn letters(count: Size) -> List<Trait> {
 
 fn letter(item: Str, at: Int) -> Text { item[at..at + 1] }
 
-fn first_letter(item: Str) -> Text { item[..1] }
-
 pub fn lettered(items: Str) -> Bank {
-  bank_of(items, by_number, traits: [Trait { name: "letter", value_of: first_letter }])
+  bank_of(items, by_number, traits: [Trait { name: "letter", value_of: letter(_, 0) }])
 }
 
 // The items "0" up to size - 1, which are all equally alike.
 pub fn flat_bank(size: Size, traits: [Trait] = []) -> Bank {
   Bank(List.filled_by(size, n => "{n}"), all_alike, traits: traits)
-}
-
-// A question with the widest band, and the defaults for all else.
-pub fn ask_plainly(answer: Str, decoy_count: Size = 3) -> Question {
-  Question { answer, band: Band { low: 0, high: 100 }, decoy_count }
 }

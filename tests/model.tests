@@ -240,7 +240,7 @@ pub fn random_hard_question(edit rng: random.Rng, world: World, max_decoys: Size
   }
 }
 
-// The question that a caller would ask, to lower the band by hand.
+// The question that a caller would ask_any_balance, to lower the band by hand.
 pub fn by_hand(question: Question, low: Percent) -> Question {
   Question { ..question, band: Band { low, high: question.band.high }, eases_to: none }
 }

@@ -2,7 +2,8 @@ import decoys { Band, Panel, Question, ReuseLimits, Unfilled, build_batch, build
 import json
 import decoys/words
 import ./helpers {
-  ask, ask_plainly, bank_of, by_number, decoys_in, lettered, letters, said, said_with_limit,
+  ask_any_balance, ask_default_balance, bank_of, by_number, decoys_in, lettered, letters, said,
+  said_with_limit,
 }
 
 const spread = "10 50 55 62"
@@ -53,7 +54,7 @@ test "a named decoy counts once, when the band has it too" {
 
 test "a named decoy that isn't in the bank fails the whole call" {
   bank = bank_of(spread, by_number)
-  questions = [naming("99", 1), ask("50", 1, 90)]
+  questions = [naming("99", 1), ask_any_balance("50", 1, 90)]
   expect build_batch(bank, questions, each(0..100)) fails :unknown_item("99")
   expect build_panel(bank, naming("99", 1), 0) fails :unknown_item("99")
 }
@@ -100,12 +101,12 @@ test "the other decoys are those that the seed would have tried first" {
   item = each("10", "53")
 
   // The first of these has to ease.
-  question = Question { ..ask("50", 4, each(99, 90)), eases_to: 0 }
+  question = Question { ..ask_any_balance("50", 4, each(99, 90)), eases_to: 0 }
   for seed in 0..100 {
-    today = build_panel(bank, question, seed).decoys.map(decoy => decoy.item)
+    usual = build_panel(bank, question, seed).decoys.map(decoy => decoy.item)
     around = build_panel(bank, Question { ..question, includes: "{item}" }, seed)
     expect decoys_in(around)
-      == (today.filter(other => other != item)[..3] + ["{item}"]).sorted().join(" ")
+      == (usual.filter(other => other != item)[..3] + ["{item}"]).sorted().join(" ")
   }
 }
 
@@ -127,7 +128,7 @@ test "a named decoy's reason goes on to the traits that it shares" {
 }
 
 test "naming a decoy makes no difference to another question with that answer" {
-  questions = [naming("10", 1), ask("50", 1, 90), ask("50", 1, 60, 60)]
+  questions = [naming("10", 1), ask_any_balance("50", 1, 90), ask_any_balance("50", 1, 60, 60)]
   outcomes = build_batch(bank_of(spread, by_number), questions, each(0..100))
   expect outcomes.flat_map(outcome => if outcome is :filled(panel) {
     reasons_in(panel)
@@ -171,7 +172,7 @@ test "a panel that was saved before decoys could be named opens as before, and i
 const at_limit = `no panel for "50": it needs an item that's at its reuse limit: `
 
 test "a named decoy counts toward its limit, and a panel never gives one up" {
-  questions = [naming("55", 1), each(naming("55", 1), ask("50", 1, 90))]
+  questions = [naming("55", 1), each(naming("55", 1), ask_any_balance("50", 1, 90))]
   expect said_with_limit(bank_of(spread, by_number), questions, each(0..20))
     == ["55", at_limit + "55"]
 }
@@ -184,12 +185,12 @@ test "naming an item doesn't lift its ban, however far the question eases" {
 }
 
 test "an earlier panel that happened to pick an item swaps it away for a question that names it" {
-  questions = [ask("50", 1, 85), naming("55", 1)]
+  questions = [ask_any_balance("50", 1, 85), naming("55", 1)]
   expect said_with_limit(bank_of(spread, by_number), questions, each(0..20)) == ["62", "55"]
 }
 
 test "an earlier panel that can't do without an item keeps it from a question that names it" {
-  questions = [ask("50", 1, 90), naming("55", 1)]
+  questions = [ask_any_balance("50", 1, 90), naming("55", 1)]
   expect said_with_limit(bank_of(spread, by_number), questions, each(0..20))
     == ["55", at_limit + "55"]
 }
@@ -201,7 +202,11 @@ test "a chain that frees a named decoy may take an item that its question would 
     bank.report_confusion(answer, mistaken)
   }
 
-  questions = [ask("25", 1, 95), ask("35", 1, 95), at_any_margin(naming("20", 2, "42"))]
+  questions = [
+    ask_any_balance("25", 1, 95),
+    ask_any_balance("35", 1, 95),
+    at_any_margin(naming("20", 2, "42")),
+  ]
   reuse = ReuseLimits { each_item: 1, by_item: Map.of_pairs([("35", 0)]) }
   outcomes = build_batch(bank, questions, each(0..20), reuse)
   expect outcomes[2] is :filled(panel) and decoys_in(panel) == "20 44"
@@ -212,7 +217,11 @@ test "a named decoy that can't be freed is listed alone, and one that can is lis
   var bank = bank_of("10 15 30 50 55", by_number)
   bank.report_confusion("15", "10")
   (low, listed) = each((95, "10"), (85, "10, 55"))
-  questions = [ask("50", 1, 90), ask("15", 1, low), at_any_margin(naming("10", 2))]
+  questions = [
+    ask_any_balance("50", 1, 90),
+    ask_any_balance("15", 1, low),
+    at_any_margin(naming("10", 2)),
+  ]
   expect said_with_limit(bank, questions, each(0..20)) == ["55", "10", at_limit + listed]
 }
 
@@ -236,6 +245,9 @@ test "a question that has to ease can lose its named decoy to a later one, unles
 test "a named decoy is refused if merged sets of equivalents join it to the answer" {
   equivalents = ["right correct", "right starboard"]
   bank = bank_of("right correct starboard port", words.by_spelling, equivalents)
-  expect said(bank, Question { ..ask_plainly("starboard", 1), includes: "correct" }, each(0..100))
-    == `no panel for "starboard": the named decoy "correct" means the same as the answer`
+  expect said(
+    bank,
+    Question { ..ask_default_balance("starboard", 1), includes: "correct" },
+    each(0..100),
+  ) == `no panel for "starboard": the named decoy "correct" means the same as the answer`
 }

@@ -4,8 +4,8 @@ import decoys { Bank, Outcome, Panel, Question, ReuseLimits, Trait, build_batch,
 import random
 import ./checks { scores }
 import ./helpers {
-  all_alike, ask, ask_plainly, bank_of, decoys_in, flat_bank, lettered, letters, said,
-  said_with_limit,
+  all_alike, ask_any_balance, ask_default_balance, bank_of, decoys_in, flat_bank, lettered, letters,
+  said, said_with_limit,
 }
 import ./model { World, name_a_decoy, number, random_hard_question, random_question, random_world }
 
@@ -17,7 +17,7 @@ fn by_digit() -> Bank {
 
 fn every_panel(decoy_count: Size) -> List<Panel> {
   bank = by_digit()
-  questions = bank.items.map(answer => ask_plainly(answer, decoy_count))
+  questions = bank.items.map(answer => ask_default_balance(answer, decoy_count))
   outcomes = List.filled_by(10, seed => build_batch(bank, questions, seed)).flat_map(batch => batch)
   outcomes.map(outcome => match outcome {
     :filled(panel) => panel
@@ -60,7 +60,7 @@ test "decoys still vary with the seed, beyond those that have the answer's value
   bank = by_digit()
   var seen = Set<Text>()
   for seed in 0..50 {
-    seen.extend(build_panel(bank, ask_plainly("0"), seed).decoys.map(decoy => decoy.item))
+    seen.extend(build_panel(bank, ask_default_balance("0"), seed).decoys.map(decoy => decoy.item))
   }
 
   expect seen.size >= 60
@@ -68,15 +68,17 @@ test "decoys still vary with the seed, beyond those that have the answer's value
 
 test "decoys that are alone are still fair" {
   bank = bank_of("a1 a2 b1 c1", all_alike, traits: letters(1))
-  expect decoys_in(build_panel(bank, ask_plainly("a1"), each(0..10))) == "a2 b1 c1"
+  expect decoys_in(build_panel(bank, ask_default_balance("a1"), each(0..10))) == "a2 b1 c1"
 }
 
 test "a pair is always chosen over two decoys that are alone, unless traits aren't balanced" {
   bank = bank_of("a1 a2 b1 b2 c1", all_alike, traits: letters(1))
   var unbalanced = Set<Text>()
   for seed in 0..100 {
-    expect said(bank, ask_plainly("a1"), seed) == "a2 b1 b2"
-    unbalanced.add(said(bank, Question { ..ask_plainly("a1"), balances_traits: false }, seed))
+    expect said(bank, ask_default_balance("a1"), seed) == "a2 b1 b2"
+    unbalanced.add(
+      said(bank, Question { ..ask_default_balance("a1"), balances_traits: false }, seed)
+    )
   }
 
   expect unbalanced == Set.of(["a2 b1 b2", "a2 b1 c1", "a2 b2 c1"])
@@ -86,7 +88,10 @@ test "a panel takes items with room, though swaps could free a pair" {
   // The first panel starts with a20, d21 and d22, and the second can't do without a20.
   var bank = lettered("a10 b11 c12 a20 d21 d22 a30 a31 a32 a33")
   for mistaken in ["a20", "d21", "d22"] { bank.report_confusion("a30", mistaken) }
-  questions = [ask("a30", 3, 90), Question { ..ask("a10", 3, 88), balances_traits: true }]
+  questions = [
+    ask_any_balance("a30", 3, 90),
+    Question { ..ask_any_balance("a10", 3, 88), balances_traits: true },
+  ]
   expect said_with_limit(bank, questions, each(0..20))[1] == "a20 b11 c12"
 }
 

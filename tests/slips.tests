@@ -2,7 +2,7 @@
 
 import decoys { Band, Bank, Panel, Percent, Question, ReuseLimits, Tally, build_batch, build_panel }
 import random
-import ./helpers { ask_plainly, decoys_in, flat_bank, said }
+import ./helpers { ask_default_balance, decoys_in, flat_bank, said }
 import ./model { World, name_some_decoys, random_question, random_world }
 
 fn having_seen(picked: Size, passed: Size) -> Bank {
@@ -12,7 +12,7 @@ fn having_seen(picked: Size, passed: Size) -> Bank {
 }
 
 fn panels_of(bank: Bank) -> List<Panel> {
-  List.filled_by(100, seed => build_panel(bank, ask_plainly("0", 1), seed))
+  List.filled_by(100, seed => build_panel(bank, ask_default_balance("0", 1), seed))
 }
 
 test "a decoy comes first while its share is a tenth, and one more pass puts it with the rest" {
@@ -45,7 +45,7 @@ test "a slip still brings its decoy into a harder band, or an eased one" {
 
 test "a learner who guesses one time in five goes on seeing new decoys" {
   var bank = flat_bank(200), rng = random.new(1), seen = Set<(Text, Text)>()
-  questions = bank.items[..100].map(answer => ask_plainly(answer))
+  questions = bank.items[..100].map(answer => ask_default_balance(answer))
   for round in 1..=150 {
     for outcome in build_batch(bank, questions, round) {
       :filled(panel) = outcome else panic("it isn't filled")

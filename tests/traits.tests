@@ -1,18 +1,18 @@
 import decoys { Band, Bank, Question, Unfilled, build_batch, build_panel }
 import random
 import decoys/words
-import ./helpers { all_alike, ask, bank_of, decoys_in, letters }
+import ./helpers { all_alike, ask_any_balance, bank_of, decoys_in, letters }
 
 test "some decoy always has the answer's length, and its reason says so" {
   bank = bank_of("a b c d e f longer longest lengthy", all_alike, traits: [words.length()])
-  panel = build_panel(bank, ask("longest", 2), each(0..10))
+  panel = build_panel(bank, ask_any_balance("longest", 2), each(0..10))
   decoy = try panel.decoys.first_where(decoy => decoy.item == "lengthy")
   expect "{decoy.reason}" == "50% like the answer; same length"
 }
 
 test "lacking what the others have is a giveaway too" {
   bank = bank_of("turkey Peru Chad Mali", all_alike, traits: [words.capitalization()])
-  expect build_panel(bank, ask("turkey", 2), 0) fails Unfilled {
+  expect build_panel(bank, ask_any_balance("turkey", 2), 0) fails Unfilled {
     answer: "turkey",
     obstacle: :giveaway("capitalization"),
     eased_to: none,
@@ -21,21 +21,27 @@ test "lacking what the others have is a giveaway too" {
 
 test "a synonym can't be what matches a trait" {
   bank = bank_of("large great big odd", all_alike, ["large great"], [words.length()])
-  expect build_panel(bank, ask("large", 2), 0) fails Unfilled { obstacle: :giveaway("length"), .. }
+  expect build_panel(bank, ask_any_balance("large", 2), 0) fails Unfilled {
+    obstacle: :giveaway("length"),
+    ..,
+  }
 }
 
 test "the search backs out of a decoy that leaves a trait unmatched" {
   bank = bank_of("aaa abb acc bab bba caa", all_alike, ["acc caa"], letters(3))
-  expect decoys_in(build_panel(bank, ask("aaa", 2), each(0..20))) == "abb caa"
+  expect decoys_in(build_panel(bank, ask_any_balance("aaa", 2), each(0..20))) == "abb caa"
 }
 
 test "traits that can't all be matched at once are reported" {
   bank = bank_of("aa ab ba", all_alike, traits: letters(2))
-  expect build_panel(bank, ask("aa", 1), 0) fails Unfilled { obstacle: :conflicting_traits, .. }
+  expect build_panel(bank, ask_any_balance("aa", 1), 0) fails Unfilled {
+    obstacle: :conflicting_traits,
+    ..,
+  }
 }
 
 test "a search that runs out of steps says so, and blames nothing else" {
-  question = Question { ..ask("a", 3), max_steps: 2 }
+  question = Question { ..ask_any_balance("a", 3), max_steps: 2 }
   expect build_panel(bank_of("a b c d", all_alike), question, 0) fails Unfilled {
     obstacle: :out_of_steps(2, none),
     ..,
@@ -77,7 +83,7 @@ test "whatever a reason calls the same is the same, for each trait in words" {
   // A bank refuses two phrases that differ only in their spacing.
   phrases = Map.of(drawn, phrase => (phrase.words().list().join(" "), phrase)).values()
   bank = Bank(phrases, all_alike, traits: traits)
-  for outcome in build_batch(bank, phrases.map(answer => ask(answer, 5)), step) {
+  for outcome in build_batch(bank, phrases.map(answer => ask_any_balance(answer, 5)), step) {
     :filled(panel) = outcome else continue
     for decoy in panel.decoys {
       expect decoy.reason.shared_traits.all(name => is_same(name, step, panel.answer, decoy.item))

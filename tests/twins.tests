@@ -3,7 +3,7 @@
 import decoys { Bank, build_panel }
 import random
 import decoys/words
-import ./helpers { all_alike, ask, ask_plainly }
+import ./helpers { all_alike, ask_any_balance, ask_default_balance }
 
 test "an item is refused if it differs from an earlier one only in what can't be seen" {
   (item, twin) = each<(Str, Str)>(
@@ -22,14 +22,14 @@ test "an item is refused if it differs from an earlier one only in what can't be
 
 test "the items that are accepted are looked up and shown exactly as they were given" {
   bank = Bank(["light", "Light", "ice cream", "icecream", "night ", "i\u{200c}cecream"], all_alike)
-  panel = build_panel(bank, ask("night ", 5), 0)
+  panel = build_panel(bank, ask_any_balance("night ", 5), 0)
   expect panel.answer == "night " and panel.choices.sorted() == bank.items.sorted()
-  expect build_panel(bank, ask("night", 5), 0) fails :unknown_item("night")
+  expect build_panel(bank, ask_any_balance("night", 5), 0) fails :unknown_item("night")
 }
 
 test "a stray space counts in an item's spelling and length" {
   bank = Bank(["night ", "light", "lights"], words.by_spelling, traits: [words.length()])
-  panel = build_panel(bank, ask_plainly("night ", 1), each(0..100))
+  panel = build_panel(bank, ask_default_balance("night ", 1), each(0..100))
   expect panel.decoys.map(decoy => "{decoy.item}: {decoy.reason}")
     == ["lights: 66% like the answer; same length"]
 }
