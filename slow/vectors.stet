@@ -1,7 +1,7 @@
 // test/costly.stet's check, at the size of a whole course. Run it from `stet build`.
 
-import ../test/costly { easing, is_near_table }
 import ../test/inputs { by_meaning, invent_vectors, invent_words }
+import ../test/timing { easing, is_near_table }
 
 fn main() -> u8 {
   items = invent_words(1_000)

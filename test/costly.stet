@@ -1,34 +1,10 @@
 // Checks that a similarity which is slow to work out doesn't make a batch much slower than it is
 // for a caller who first puts every pair in a table.
 
-import decoys { Band, Bank, Percent, Question, ReuseLimits, build_batch }
+import decoys { Question, ReuseLimits }
 import decoys/words
 import ./inputs { by_meaning, invent_vectors, invent_words, phrasebook }
-
-fn from_table(a: Str, b: Str, rows: Map<Text, Map<Text, Percent>>) -> Percent { rows[a][b] }
-
-// Asks for every item, as `shape` says.
-pub fn is_near_table(
-  title: Str,
-  items: List<Text>,
-  take similarity: fn(Str, Str) -> Percent,
-  shape: Question,
-  reuse: ReuseLimits = ReuseLimits {},
-) -> Bool {
-  questions = items.map(answer => Question { ..shape, answer })
-  start = Clock.monotonic()
-  rows = Map.of(items, a => (a, Map.of(items, b => (b, similarity(a, b)))))
-  expected = build_batch(Bank(items, from_table(_, _, rows)), questions, 1, reuse)
-  middle = Clock.monotonic()
-  outcomes = build_batch(Bank(items, similarity), questions, 1, reuse)
-  (tabled, direct) = (middle - start, Clock.monotonic() - middle)
-  Console.print("{title} took {direct}, and {tabled} from a table")
-  outcomes == expected and direct <= tabled * 6
-}
-
-pub fn easing(low: Percent, high: Percent, decoy_count: Size) -> Question {
-  Question { answer: "", band: Band { low, high }, eases_to: 20, decoy_count }
-}
+import ./timing { easing, is_near_table }
 
 fn main() -> u8 {
   var results: List<Bool> = [

@@ -1,12 +1,16 @@
-// Made-up items for the scripts in this folder.
+// Made-up items for the scripts here, the programs in slow/ and the tests in tests/.
 
 import decoys { Percent }
 import random
 
-pub fn invent_words(count: Size) -> List<Text> {
-  consonants = "bdfgklmnprst"
-  vowels = "aeiou"
-  var rng = random.new(1), invented = Set<Text>()
+// Each word has two to four syllables. With fewer letters, more of them are alike.
+pub fn invent_words(
+  count: Size,
+  seed: Int = 1,
+  consonants: Str = "bdfgklmnprst",
+  vowels: Str = "aeiou",
+) -> List<Text> {
+  var rng = random.new(seed), invented = Set<Text>()
   while invented.size < count {
     var word = ""
     for _ in 0..rng.between(2, 4) {

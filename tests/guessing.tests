@@ -1,21 +1,10 @@
 // Plays default panels as someone would who knows none of the answers.
 
 import decoys { Band, Bank, Question, build_batch }
-import random
 import decoys/words
+import ../test/inputs { invent_words }
 
-fn invent_words(seed: Int, count: Size) -> List<Text> {
-  var rng = random.new(seed), invented = Set<Text>()
-  while invented.size < count {
-    syllables = List.filled_by(rng.between(2, 4), _ => {
-      "{Char("bdklmnrst"[rng.below(9)])}{Char("aeio"[rng.below(4)])}"
-    })
-
-    invented.add(syllables.join(""))
-  }
-
-  invented.keys()
-}
+fn vocabulary(seed: Int) -> List<Text> { invent_words(400, seed, "bdklmnrst", "aeio") }
 
 fn likeness(choice: Str, choices: [Text]) -> Int {
   choices.sum(other => words.by_spelling(choice, other))
@@ -31,7 +20,7 @@ test "by default, picking the choice most or least like the others is usually wr
     Band { low: 50, high: 80 },
   )
 
-  bank = Bank(invent_words(seed, 400), words.by_spelling)
+  bank = Bank(vocabulary(seed), words.by_spelling)
   var shown = 0, central = 0, outlying = 0
   for outcome in build_batch(bank, bank.items.map(answer => Question { answer, band }), seed) {
     :filled(panel) = outcome else continue
@@ -53,7 +42,7 @@ test "by default, picking the choice most or least like the others is usually wr
 test "with length declared, guessing among the choices that share one is little better than chance" {
   seed = each(0..3)
   band = each(Band { low: 0, high: 30 }, Band { low: 10, high: 60 }, Band { low: 35, high: 70 })
-  bank = Bank(invent_words(seed, 400), words.by_spelling, traits: [words.length()])
+  bank = Bank(vocabulary(seed), words.by_spelling, traits: [words.length()])
   var shown = 0, wins = 0.0
   for outcome in build_batch(bank, bank.items.map(answer => Question { answer, band }), seed) {
     :filled(panel) = outcome else continue
