@@ -30,6 +30,7 @@ None.
     filled, in its own band.
 
 ## Other rules that a user would notice
+- A bank that's refused for a duplicate names the later item.
 - How an accent is encoded makes no difference to the measures in `words`. A stray space or an
   invisible character does, since the measures get an item as it was given.
 - A confusion has a direction: mistaking B for A says nothing about panels whose answer is B.
@@ -41,6 +42,7 @@ None.
   decoy once for each trait, and supposing that the decoys still to come will pair off all they can.
 - Items with room are tried before swaps, and an item that would tilt a half-built panel is put off.
   So a panel may go without a better decoy, or a pair, that it could have had.
+- An `eases_to` at or above `low` does nothing.
 - An easing's obstacle is the one that the question met at the time. Later swaps don't change it, or
   the `low` that's reported.
 - A question doesn't try its own band a second time. If a later question's swaps make that band
@@ -57,8 +59,9 @@ None.
 - A named decoy counts toward the band's size in an obstacle, once. An item that can't share a panel
   with it isn't a possible decoy, for `:giveaway` or `:reuse_limit`. That's any of its equivalents,
   and if the question has one decoy, every other item.
-- At each `low`, a question takes up to four searches, each with its own steps: among the items with
-  room, among all of them, for chains of swaps, and for a single swap. The last two are skipped if
-  swaps can't reach enough room. If one runs out and the panel isn't filled, the obstacle is
-  `:out_of_steps`, unless the search among all items rules out every panel. It always gives the
-  question's whole `max_steps`, even for a search that had only a share.
+- At each `low`, a question takes up to four searches, each with its own `max_steps`: among the items
+  with room, among all of them, for chains of swaps, and for a single swap. The last two are skipped
+  if swaps can't reach enough room. In an eased band they get only a fiftieth of `max_steps`, but at
+  least 1,000, or all of them if they're fewer.
+- If a search runs out and the panel isn't filled, the obstacle is `:out_of_steps` with the whole
+  `max_steps`, unless the search among all items rules out every panel. Easing goes on below it.
