@@ -103,6 +103,20 @@ fn Batch.rng(self, at: Size, purpose: Purpose) -> random.Rng {
 }
 
 fn Batch.lay_out(self, at: Size, take easing: Easing?) -> Panel {
+  spec rules = @plan.rules[at]
+
+  proved require at < @plan.rules.size and not @plan.decoys[at].is_empty()
+  proved require rules.is_for(rules.bank, rules.question)
+  proved require rules.low == promises.reported_low(rules.question, easing)
+  proved require if easing is some(eased) {
+    promises.is_true_easing(rules.bank, rules.question, rules.answer, eased)
+  }
+
+  claim promises.is_fair_panel(rules.bank, rules.question, result)
+  claim every id, item in rules.bank.items {
+    (any decoy in result.decoys { decoy.item == item }) == @plan.decoys[at].has(id)
+  }
+
   var rng = @rng(at, :laying_out)
   panel.lay_out(@plan.rules[at], @plan.decoys[at], easing, edit rng)
 }
